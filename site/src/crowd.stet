@@ -1,0 +1,47 @@
+// The creatures in the square, one by one. Other files can change them only by a meeting.
+import ./body { Body, Pair }
+import ./census { Census, copies }
+import ./rules { Rule, outcome }
+
+pub type Crowd { pub readonly at_start: List<Body>, pub readonly bodies: List<Body> }
+  // The number of creatures never changes.
+  claim @bodies.size == @at_start.size
+
+pub fn Crowd.new(bodies: [Body]) -> Crowd {
+  claim result.bodies == bodies and result.at_start == bodies
+
+  Crowd { at_start: bodies, bodies }
+}
+
+pub fn Crowd.census(self) -> Census { Census.of(@bodies) }
+
+pub fn Crowd.pair(self, first: Size, second: Size) -> Pair {
+  Pair { first: @bodies[first], second: @bodies[second] }
+}
+
+pub fn Crowd.meet(edit self, rules: [Rule], first: Size, second: Size) {
+  require first != second and first < @bodies.size and second < @bodies.size
+  claim @pair(first, second) == outcome(rules, old @pair(first, second))
+
+  // A meeting changes only its two participants.
+  claim every other in 0..@bodies.size {
+    other == first or other == second or @bodies[other] == (old @bodies)[other]
+  }
+
+  claim @at_start == old @at_start
+
+  // The judge works from counts alone, and this ties its meetings to those in the square.
+  claim every body: Body {
+    @census().count(body) == (old @census()).after(rules, old @pair(first, second)).count(body)
+  }
+
+  spec before = @bodies
+  met = @pair(first, second)
+  parted = outcome(rules, met)
+  @bodies[first] = parted.first
+  @bodies[second] = parted.second
+  prove every body: Body {
+    @bodies.count(other => other == body)
+      == before.count(other => other == body) - copies(met, body) + copies(parted, body)
+  }
+}

@@ -1,0 +1,22 @@
+import ./body { hoofed, horned, plain }
+import ./rules { Role }
+
+const cancel = Rule(Role(has: [:horn], sheds: [:horn]), Role(has: [:hoof], sheds: [:hoof]))
+
+test "a meeting leaves the bystanders alone, even those with the same body" {
+  var crowd = Crowd([horned, horned, hoofed, hoofed])
+  crowd.meet([cancel], 3, 1)
+  expect crowd.bodies == [horned, plain, hoofed, plain]
+  expect crowd.census().bodies() == [plain, horned, hoofed]
+  expect crowd.census().count(plain) == 2
+}
+
+test "a creature can't meet itself" {
+  census = Census.of([horned, plain, plain])
+  expect not census.can_meet(Pair { first: horned, second: horned })
+  expect census.can_meet(Pair { first: plain, second: plain })
+}
+
+test "wings are counted whatever other limbs they come with" (bodies: List<Body>) {
+  expect Census.of(bodies).winged() == bodies.count(body => body.wing)
+}
