@@ -53,7 +53,7 @@ pub fn Census.can_meet(self, pair: Pair) -> Bool {
 // The census once two such bodies have met. If the crowd has no such pair, nothing happens.
 pub fn Census.after(self, rules: [Rule], pair: Pair) -> Census {
   claim result.size == @size
-  claim if not @can_meet(pair) { result == self }
+  claim if not @can_meet(pair) or outcome(rules, pair) == pair { result == self }
   claim if @can_meet(pair) {
     every body: Body {
       result.count(body) == @count(body) - copies(pair, body) + copies(outcome(rules, pair), body)
