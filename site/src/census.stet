@@ -52,6 +52,7 @@ pub fn Census.can_meet(self, pair: Pair) -> Bool {
 
 // The census once two such bodies have met. If the crowd has no such pair, nothing happens.
 pub fn Census.after(self, rules: [Rule], pair: Pair) -> Census {
+  claim never panics
   claim result.size == @size
   claim if not @can_meet(pair) or outcome(rules, pair) == pair { result == self }
   claim if @can_meet(pair) {
@@ -66,6 +67,7 @@ pub fn Census.after(self, rules: [Rule], pair: Pair) -> Census {
   counts[pair.first.number()] -= 1
   counts[pair.second.number()] -= 1
   counts[parted.first.number()] += 1
+  prove counts[parted.second.number()] <= counts.sum()
   counts[parted.second.number()] += 1
   Census { counts, size: @size }
 }
