@@ -1,0 +1,113 @@
+// The questions that come before the parliament, and the right answer to each.
+import ./body { Body, hoofed, horned, plain }
+import ./census { Vote }
+
+// A crowd starts with some horned creatures, and some `others` of one more kind.
+pub table Motion | title: Str          | others: Body {
+  rumor          | "The Rumor"         | plain
+  seconder       | "The Seconder"      | plain
+  veto           | "The Veto"          | hoofed
+  lone_voice     | "The Lone Voice"    | plain
+  quorum         | "The Quorum"        | plain
+  division       | "The Division"      | hoofed
+  majority       | "The Majority"      | hoofed
+  odd            | "The Odd One Out"   | plain
+  dead_heat      | "The Dead Heat"     | hoofed
+  two_thirds     | "The Two Thirds"    | hoofed
+  landslide      | "The Landslide"     | hoofed
+  threes         | "The Rule of Three" | plain
+}
+
+// Each kind can fill the largest crowd that's judged.
+pub const largest_crowd = 12
+
+// It takes two to meet.
+pub const smallest_crowd = 2
+
+pub type Headcount = Int where 0 <= it <= largest_crowd
+
+// The exact counts that a crowd starts with.
+pub data Turnout { horned: Headcount, others: Headcount }
+
+pub fn Turnout.size(self) -> Int { Int(@horned) + @others }
+
+pub table Motion.condition(self) -> Str {
+  :rumor      => "at least one came horned"
+  :seconder   => "at least two came horned"
+  :veto       => "nobody came hoofed"
+  :lone_voice => "just one came horned"
+  :quorum     => "at least three came horned"
+  :division   => "more came horned than hoofed"
+  :majority   => "the horned outnumber the hoofed"
+  :odd        => "an odd number came horned"
+  :dead_heat  => "the horned and the hoofed are tied"
+  :two_thirds => "at least two thirds came horned"
+  :landslide  => "the horned lead the hoofed by two or more"
+  :threes     => "the horned number a multiple of three"
+}
+
+fn Motion.carries(self, turnout: Turnout) -> Bool {
+  (horns, others) = (Int(turnout.horned), Int(turnout.others))
+  match self {
+    :rumor => horns >= 1
+    :seconder => horns >= 2
+    :veto => others == 0
+    :lone_voice => horns == 1
+    :quorum => horns >= 3
+    :division | :majority => horns > others
+    :odd => horns % 2 == 1
+    :dead_heat => horns == others
+    :two_thirds => 3 * horns >= 2 * turnout.size()
+    :landslide => horns >= others + 2
+    :threes => horns % 3 == 0
+  }
+}
+
+// The answer depends on who came, and never on the limbs that they have by now.
+pub fn Motion.answer(self, turnout: Turnout) -> Vote {
+  // Neither a tie nor a minority ever wins a majority vote.
+  claim if self == :majority {
+    (result == :aye)
+      == (@bodies(turnout).count(body => body.horn) > @bodies(turnout).count(body => body.hoof))
+  }
+
+  if @carries(turnout) { :aye } else { :nay }
+}
+
+pub fn Motion.bodies(self, turnout: Turnout) -> List<Body> {
+  claim result.size == turnout.size()
+  claim result.count(body => body == horned) == turnout.horned
+  claim result.count(body => body == @others) == turnout.others
+
+  List.filled(turnout.horned, horned) + List.filled(turnout.others, @others)
+}
+
+// The Division is a gentler Majority, to which no tied crowd comes.
+pub fn Motion.excuses(self, turnout: Turnout) -> Bool {
+  self == :division and turnout.horned == turnout.others
+}
+
+// Every crowd that an etiquette has to get right, from the smallest up.
+pub fn Motion.turnouts(self) -> List<Turnout> {
+  var turnouts = List<Turnout>()
+  for size in smallest_crowd..=largest_crowd {
+    for horns in 0..=size {
+      turnouts.push(Turnout { horned: horns, others: size - horns })
+    }
+  }
+
+  turnouts.filter(turnout => not @excuses(turnout))
+}
+
+// The crowd that's in the square when the motion is opened.
+pub table Motion.opening_turnout(self) -> Turnout {
+  :rumor or :lone_voice => Turnout { horned: 1, others: 8 }
+  :seconder             => Turnout { horned: 3, others: 6 }
+  :veto                 => Turnout { horned: 9, others: 1 }
+  :quorum or :odd       => Turnout { horned: 5, others: 5 }
+  :division or :majority or :landslide or :threes => Turnout { horned: 6, others: 4 }
+  :dead_heat            => Turnout { horned: 5, others: 5 }
+  :two_thirds           => Turnout { horned: 7, others: 3 }
+}
+
+pub fn Motion.next(self) -> Motion? { Motion.all.get(Int(self) + 1) }

@@ -1,0 +1,33 @@
+// The answers for each crowd of this size, from no horned up to all horned.
+fn answers(motion: Motion, size: Headcount) -> Text {
+  votes = List.filled_by(size + 1, horns => motion.answer(Turnout {
+    horned: horns,
+    others: size - horns,
+  }))
+
+  votes.map(vote => if vote == :aye { "A" } else { "." }).join("")
+}
+
+expect answers(:rumor, 6) == ".AAAAAA"
+expect answers(:seconder, 6) == "..AAAAA"
+expect answers(:veto, 6) == "......A"
+expect answers(:lone_voice, 6) == ".A....."
+expect answers(:quorum, 6) == "...AAAA"
+expect answers(:division, 5) == "...AAA"
+expect answers(:majority, 6) == "....AAA" and answers(:majority, 5) == "...AAA"
+expect answers(:odd, 6) == ".A.A.A."
+expect answers(:dead_heat, 6) == "...A..."
+expect answers(:two_thirds, 6) == "....AAA" and answers(:two_thirds, 5) == "....AA"
+expect answers(:landslide, 6) == "....AAA" and answers(:landslide, 5) == "....AA"
+expect answers(:threes, 6) == "A..A..A"
+
+test "each crowd of 2 to 12 is tried once, but for ties in The Division" {
+  motion = each(Motion.all)
+  turnouts = motion.turnouts()
+  for horns in 0..=12 {
+    for others in 0..=12 {
+      is_tried = 2 <= horns + others <= 12 and not (motion == :division and horns == others)
+      expect turnouts.count(it => it == Turnout { horned: horns, others }) == Int(is_tried)
+    }
+  }
+}

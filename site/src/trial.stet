@@ -1,0 +1,67 @@
+// Tries one etiquette on each of a motion's crowds in turn.
+import ./census { Census }
+import ./judge { Verdict, judge }
+import ./motions { Motion, Turnout }
+import ./rules { Rule }
+import ./settling
+
+// The most censuses that are followed for one crowd, which bounds the time and memory of a trial.
+pub const census_limit = 60_000
+
+pub data Finding { turnout: Turnout, verdict: Verdict }
+
+pub type Trial {
+  pub readonly motion: Motion,
+  pub readonly rules: List<Rule>,
+  pub readonly turnouts: List<Turnout>,
+  // One for each of the turnouts that have been tried so far.
+  pub readonly findings: List<Finding> = [],
+}
+  claim @findings.size <= @turnouts.size
+  claim every at in 0..@findings.size {
+    if @findings[at].verdict is :sound { gets_right(@rules, @motion, @turnouts[at]) }
+  }
+
+// The crowd that starts with these counts settles on the answer for these same counts.
+spec fn gets_right(rules: [Rule], motion: Motion, turnout: Turnout) -> Bool {
+  settling.always_settles(rules, Census.of(motion.bodies(turnout)), motion.answer(turnout))
+}
+
+pub fn Trial.new(motion: Motion, rules: [Rule]) -> Trial {
+  claim result.motion == motion and result.rules == rules and result.turnouts == motion.turnouts()
+
+  Trial { motion, rules, turnouts: motion.turnouts() }
+}
+
+// A tangled crowd ends the trial, since the larger ones after it would only take longer.
+pub fn Trial.is_over(self) -> Bool {
+  @findings.size == @turnouts.size or @findings.last()?.verdict == :tangled
+}
+
+pub fn Trial.with_next_crowd(self) -> Trial {
+  require not @is_over()
+  claim result.findings.size == @findings.size + 1
+  claim identical(result, Trial { ..self, findings: result.findings })
+
+  turnout = @turnouts[@findings.size]
+  verdict = judge(@rules, Census.of(@motion.bodies(turnout)), @motion.answer(turnout), census_limit)
+  Trial { ..self, findings: @findings + [Finding { turnout, verdict }] }
+}
+
+pub fn Trial.has_passed(self) -> Bool {
+  claim if result { @findings.size == @turnouts.size }
+  claim if result {
+    every turnout in @turnouts { gets_right(@rules, @motion, turnout) }
+  }
+
+  @findings.size == @turnouts.size and @findings.all(finding => finding.verdict is :sound)
+}
+
+// The crowds that can go wrong, from the smallest up.
+pub fn Trial.flaws(self) -> List<Finding> {
+  @findings.filter(finding => finding.verdict is :flawed(_, _))
+}
+
+pub fn Trial.verdict_on(self, turnout: Turnout) -> Verdict? {
+  @findings.first_where(finding => finding.turnout == turnout)?.verdict
+}

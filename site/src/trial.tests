@@ -1,0 +1,28 @@
+import ./clerk
+
+fn finished(motion: Motion, rules: [Rule]) -> Trial {
+  var trial = Trial(motion, rules)
+  while not trial.is_over() { trial = trial.with_next_crowd() }
+
+  trial
+}
+
+test "the clerk's etiquette passes each motion, and the draft doesn't" {
+  set_time_limit(2m)
+  motion = each(Motion.all)
+  trial = finished(motion, clerk.solution(motion))
+  expect trial.flaws().first() is none
+  expect trial.has_passed()
+  expect trial.findings.size == if motion == :division { 82 } else { 88 }
+  expect not finished(motion, clerk.draft(motion)).has_passed()
+}
+
+test "an etiquette for The Division fails The Majority on the ties alone" {
+  flaws = finished(:majority, clerk.solution(:division)).flaws()
+  expect flaws.map(flaw => flaw.turnout)
+    == List.filled_by(5, at => Turnout { horned: at + 2, others: at + 2 })
+}
+
+test "a trial hasn't passed until its last crowd is tried" {
+  expect not Trial(:rumor, clerk.solution(:rumor)).with_next_crowd().has_passed()
+}
