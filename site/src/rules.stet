@@ -77,6 +77,18 @@ pub fn Role.fits(self, body: Body) -> Bool {
     and @wing.need.allows(body.wing)
 }
 
+// The body that has just the limbs that this role asks for.
+pub fn Role.barest_fit(self) -> Body {
+  claim @fits(result)
+
+  Body {
+    horn: @horn.need == :present,
+    hoof: @hoof.need == :present,
+    tail: @tail.need == :present,
+    wing: @wing.need == :present,
+  }
+}
+
 pub fn Role.reshape(self, body: Body) -> Body {
   claim every limb: Limb {
     match @clause(limb).change {
