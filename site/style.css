@@ -15,8 +15,9 @@
   --bad: #ff8a9b;
 }
 
-body { background: var(--night); color: var(--text); }
+html, body { background: var(--night); color: var(--text); }
 h1, h2, h3, p { margin: 0; }
+h1, h2, h3 { font-family: var(--font-heading); letter-spacing: 0; }
 
 button.primary { background: var(--gold); border-color: var(--gold); color: var(--night); font-weight: 600; }
 button.primary:hover { background: #ffdf99; }
@@ -35,9 +36,11 @@ button.primary:hover { background: #ffdf99; }
 .masthead [role=tab][aria-selected=true] { border-color: var(--gold); box-shadow: 0 0 0 2px var(--gold); color: var(--text); }
 
 .chamber {
-  display: grid; grid-template-columns: 440px minmax(0, 1fr); align-items: start; gap: 14px;
+  display: grid; grid-template-columns: 460px minmax(0, 1fr); align-items: start; gap: 14px;
   margin: 0; padding: 0;
 }
+
+.desk { display: grid; gap: 14px; }
 
 .order-paper { display: grid; gap: 6px; padding: 16px 18px; border-radius: 14px; background: #f6eedc; color: #4a3f5e; }
 .order-paper h2 { font-size: 1.45rem; font-weight: 500; line-height: 1.2; color: #20173a; }

@@ -1,11 +1,11 @@
 import widgets/tabs
+import widgets/tooltips
 import ./body { Body }
+import ./workbench
 import ./clerk
 import ./editor { Editor }
 import ./motions { Motion }
 import ./portraits { Portrait }
-
-var motion = Motion.rumor
 
 view Page() {
   <div class="house dark">
@@ -18,8 +18,8 @@ view Page() {
         id="motions"
         aria-label="Motions"
         items={Motion.all}
-        selected={@motion}
-        on.select={@motion = value}
+        selected={workbench.motion}
+        on.select={workbench.open(value)}
       >
         view label(motion) {
           "{Int(motion) + 1}" <span class="sr-only">". {motion.title}"</span>
@@ -28,10 +28,13 @@ view Page() {
     </header>
     <main>
       <tabs.Panel id="motions" class="chamber">
-        <OrderPaper motion={@motion}/>
-        <Editor rules={clerk.draft(@motion)}/>
+        <div class="desk">
+          <OrderPaper motion={workbench.motion}/>
+          <Editor/>
+        </div>
       </tabs.Panel>
     </main>
+    <tooltips.Tooltips/>
   </div>
 }
 

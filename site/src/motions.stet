@@ -1,4 +1,5 @@
 // The questions that come before the parliament, and the right answer to each.
+import json { Json }
 import ./body { Body, hoofed, horned, plain }
 import ./census { Vote }
 
@@ -17,6 +18,8 @@ pub table Motion | title: Str          | others: Body {
   landslide      | "The Landslide"     | hoofed
   threes         | "The Rule of Three" | plain
 }
+
+pub Motion is Json
 
 // Each kind can fill the largest crowd that's judged.
 pub const largest_crowd = 12

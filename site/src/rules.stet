@@ -1,5 +1,6 @@
 // The rules of an etiquette, and what they make of two bodies that meet.
-import ./body { Body, Limb, Pair }
+import json { Json }
+import ./body { Body, Limb, Pair, body_types }
 
 pub type Need = either | present | absent
 pub type Change = keep | grow | shed
@@ -16,6 +17,12 @@ pub data Role {
 }
 
 pub data Rule { first: Role = Role {}, second: Role = Role {} }
+
+pub Need is Json
+pub Change is Json
+pub Clause is Json
+pub Role is Json
+pub Rule is Json
 
 table Need.allows(self, has_limb: Bool) -> Bool {
   :either  | _     => true
@@ -157,4 +164,10 @@ pub fn outcome(rules: [Rule], pair: Pair) -> Pair {
 
   at = first_match(rules, pair) else return pair
   rules[at].apply(pair)
+}
+
+// Whether any two bodies at all would get as far as this rule.
+pub fn can_apply(rules: [Rule], at: Size) -> Bool {
+  bodies = List.filled_by(body_types, number => Body.numbered(number))
+  bodies.any(first => bodies.any(second => first_match(rules, Pair { first, second }) == at))
 }

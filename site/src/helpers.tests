@@ -1,0 +1,22 @@
+// Steps that several page tests share.
+import json
+import test_tabs { BrowserTab, css, open_tab }
+import ./motions { Motion }
+import ./papers { Papers, as_articles }
+import ./rules { Rule }
+
+// Opens the page as if these rules had been written on an earlier visit.
+pub fn open_with(motion: Motion, rules: [Rule]) -> BrowserTab {
+  var saved = Papers { motion }
+  saved.etiquettes[motion] = as_articles(rules)
+  tab = open_tab("/")
+  tab.store(:local, "parliament-of-limbs", json.encode(saved))
+  tab.reload()
+  tab
+}
+
+pub fn choose(tab: BrowserTab, motion: Motion) {
+  tab.click(css("[role=tab]:nth-child({Int(motion) + 1})"))
+}
+
+pub fn sentences(tab: BrowserTab) -> List<Text> { tab.texts(css(".sentence")) }

@@ -1,0 +1,28 @@
+// What's saved of a player's work.
+import json { Json }
+import ./clerk
+import ./motions { Motion }
+import ./rules { Rule }
+
+// A rule, with an id that follows it when the list is reordered.
+pub data Article { key id: Size, rule: Rule }
+
+pub data Papers { motion: Motion = :rumor, etiquettes: Map<Motion, List<Article>> = Map() }
+
+pub Article is Json
+pub Papers is Json
+
+pub fn Papers.articles(self) -> List<Article> {
+  @etiquettes.get(@motion) else as_articles(clerk.draft(@motion))
+}
+
+pub fn as_articles(rules: [Rule]) -> List<Article> {
+  List.filled_by(rules.size, id => Article { id, rule: rules[id] })
+}
+
+pub fn unused_id(articles: [Article]) -> Size {
+  claim every article in articles { article.id != result }
+
+  highest = articles.map(article => article.id).max() else return 0
+  highest + 1
+}

@@ -1,0 +1,61 @@
+// The open motion and the player's rules for it. Each edit is saved at once, and can be undone.
+import storage
+import extra/sortable
+import extra/undo
+import ./motions { Motion }
+import ./papers { Article, Papers, unused_id }
+import ./rules { Rule }
+
+var history = undo.History<List<Article>>.new()
+
+// Undoing past another tab's edit would erase it.
+live saved = storage.slot("parliament-of-limbs", Papers {}, on.outside_change: @history.clear())
+
+pub live motion = @saved.value.motion
+pub live articles = @saved.value.articles()
+pub live etiquette = @articles.map(article => article.rule)
+pub live can_undo = @history.can_undo()
+pub live can_redo = @history.can_redo()
+
+pub fn open(chosen: Motion) {
+  if chosen == @motion { return }
+  @history.clear()
+  @saved.change(it => it.motion = chosen)
+}
+
+pub fn add_rule() {
+  revise(it => it.push(Article { id: unused_id(it), rule: Rule {} }))
+}
+
+pub fn remove_rule(id: Size) { revise(it => it.retain(article => article.id != id)) }
+
+pub fn set_rule(id: Size, rule: Rule) {
+  revise(it => {
+    if edit it.first_where(article => article.id == id) is some(found) { found.rule = rule }
+  })
+}
+
+pub fn move_rule(move: sortable.Move<Size>) {
+  revise(it => move.apply(edit it, article => article.id))
+}
+
+pub fn undo_edit() {
+  var revised = copy @articles
+  if @history.undo(edit revised) { save(revised) }
+}
+
+pub fn redo_edit() {
+  var revised = copy @articles
+  if @history.redo(edit revised) { save(revised) }
+}
+
+fn revise(make_change: fn(edit List<Article>)) {
+  var revised = copy @articles
+  @history.change(edit revised, make_change)
+  save(revised)
+}
+
+fn save(revised: List<Article>) {
+  edited = @motion
+  @saved.change(it => it.etiquettes[edited] = revised)
+}
