@@ -3,6 +3,9 @@ import ./body { Body, Pair }
 import ./census { Census, copies }
 import ./rules { Rule, outcome }
 
+// Two creatures, by their places in the crowd.
+pub data Couple { first: Size, second: Size } where first != second
+
 pub type Crowd { pub readonly at_start: List<Body>, pub readonly bodies: List<Body> }
   // The number of creatures never changes.
   claim @bodies.size == @at_start.size
@@ -44,4 +47,18 @@ pub fn Crowd.meet(edit self, rules: [Rule], first: Size, second: Size) {
     @bodies.count(other => other == body)
       == before.count(other => other == body) - copies(met, body) + copies(parted, body)
   }
+}
+
+// Picks creatures to act out these meetings of bodies, one after another.
+pub fn Crowd.cast(self, rules: [Rule], route: [Pair]) -> List<Couple> {
+  var rehearsal = copy self, couples = List<Couple>()
+  for pair in route {
+    first = rehearsal.bodies.find(pair.first) else panic("the route is for another crowd")
+    second = rehearsal.bodies.find_last_where(body => body == pair.second)
+      else panic("the route is for another crowd")
+    rehearsal.meet(rules, first, second)
+    couples.push(Couple { first, second })
+  }
+
+  couples
 }

@@ -1,0 +1,56 @@
+fn run(edit plaza: Plaza, seconds: Int, is_mingling: Bool) -> List<Couple> {
+  var met = List<Couple>()
+  for _ in 0..seconds * 20 {
+    met.append(plaza.advance(0.05, is_mingling))
+    busy = plaza.encounters.flat_map(it => [it.couple.first, it.couple.second])
+    expect Set.of(busy).size == busy.size
+    expect plaza.walkers.all(it => it.at.x.hypot(it.at.y) < 1.1)
+  }
+
+  met
+}
+
+test "every couple meets, in both orders and about equally often" {
+  size = each(2, 3, 4, 5, 8)
+  var plaza = Plaza(size, [], 7)
+  var tally = Map<Couple, Int>()
+  for couple in run(edit plaza, 2000, true) { tally.get_or_insert(couple, 0) += 1 }
+  expect tally.size == size * (size - 1)
+  mean = tally.values().sum() / tally.size
+  expect tally.all((_, count) => mean / 2 < count < mean * 2)
+}
+
+test "during a pause, only the meetings that were asked for take place" {
+  var plaza = Plaza(6, [], 1)
+  _ = run(edit plaza, 3, true)
+  plaza.postpone()
+  expect run(edit plaza, 10, false).is_empty()
+
+  asked = [Couple { first: 0, second: 5 }, Couple { first: 5, second: 2 }]
+  for couple in asked { plaza.introduce(couple) }
+  expect run(edit plaza, 10, false) == asked
+}
+
+type Delay = Int where 0 <= it <= 6
+
+test "each creature keeps to the agenda through a pause, a step and a skip" (
+  seed: u8,
+  seconds: Delay,
+) {
+  agenda = [(0, 1), (2, 3), (1, 2), (4, 0), (3, 4), (0, 1)].map(((first, second)) => Couple {
+    first,
+    second,
+  })
+
+  var plaza = Plaza(6, agenda, seed)
+  var met = run(edit plaza, seconds, true)
+  plaza.postpone()
+  plaza.request_next()
+  met.append(run(edit plaza, 1, false))
+  met.append(plaza.skip(20))
+  for creature in 0..6 {
+    planned = agenda.filter(it => it.first == creature or it.second == creature)
+    expect met.filter(it => it.first == creature or it.second == creature)[..planned.size]
+      == planned
+  }
+}

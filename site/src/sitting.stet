@@ -1,0 +1,56 @@
+// One crowd's time in the square, with a record of what has happened to it.
+import ./body { Body }
+import ./census { Census, Vote }
+import ./crowd { Couple, Crowd }
+import ./motions { Motion, Turnout }
+import ./rules { Rule, first_match }
+
+// A restless crowd goes on changing for ever, so only this many changes are remembered.
+pub const longest_record = 240
+
+// The census after this many meetings. It holds until the next entry.
+pub data Entry { meeting: Int, census: Census }
+
+pub type Sitting {
+  pub readonly motion: Motion,
+  pub readonly turnout: Turnout,
+  pub readonly rules: List<Rule>,
+  pub readonly crowd: Crowd,
+  // The body that each creature brought to its latest meeting.
+  pub readonly previous: List<Body>,
+  pub readonly meetings: Int = 0,
+  // How many meetings each rule has governed.
+  pub readonly rule_uses: List<Int>,
+  pub readonly record: List<Entry>,
+}
+  claim @crowd.bodies.size == @turnout.size()
+
+pub fn Sitting.new(motion: Motion, turnout: Turnout, rules: [Rule]) -> Sitting {
+  crowd = Crowd(motion.bodies(turnout))
+  Sitting {
+    motion,
+    turnout,
+    rules,
+    previous: crowd.bodies,
+    rule_uses: List.filled(rules.size, 0),
+    record: [Entry { meeting: 0, census: crowd.census() }],
+    crowd,
+  }
+}
+
+pub fn Sitting.answer(self) -> Vote { @motion.answer(@turnout) }
+
+pub fn Sitting.meet(edit self, couple: Couple) {
+  // A crowd can't change the right answer by shedding its horns.
+  claim @answer() == old @answer()
+
+  before = @crowd.pair(couple.first, couple.second)
+  @crowd.meet(@rules, couple.first, couple.second)
+  @previous[couple.first] = before.first
+  @previous[couple.second] = before.second
+  @meetings += 1
+  if first_match(@rules, before) is some(at) { @rule_uses[at] += 1 }
+  if @crowd.pair(couple.first, couple.second) == before { return }
+  @record.push(Entry { meeting: @meetings, census: @crowd.census() })
+  if @record.size > longest_record { _ = @record.remove(0) }
+}

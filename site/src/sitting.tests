@@ -1,0 +1,27 @@
+import ./body { Pair, hoofed, horned, plain }
+import ./clerk
+import ./rules { Role }
+
+test "every meeting is counted, and only those that change someone are recorded" {
+  var sitting = Sitting(:division, Turnout { horned: 2, others: 1 }, clerk.solution(:division))
+  sitting.meet(Couple { first: 2, second: 0 })
+  sitting.meet(Couple { first: 0, second: 2 })
+  sitting.meet(Couple { first: 0, second: 1 })
+  sitting.meet(Couple { first: 0, second: 1 })
+  expect sitting.meetings == 4 and sitting.rule_uses == [1, 2, 0]
+  expect sitting.record.map(entry => (entry.meeting, entry.census.winged()))
+    == [(0, 0), (1, 0), (3, 2)]
+}
+
+test "a long sitting forgets its oldest changes" {
+  wag = [Rule(Role(has: [:tail], sheds: [:tail]), Role()), Rule(Role(grows: [:tail]), Role())]
+  var sitting = Sitting(:odd, Turnout { horned: 1, others: 1 }, wag)
+  for _ in 0..1000 { sitting.meet(Couple { first: 0, second: 1 }) }
+  expect sitting.record.size == 240 and sitting.record[0].meeting == 761
+}
+
+test "a route is cast with the bodies that creatures have by then" {
+  route = [Pair { first: hoofed, second: horned }, Pair { first: plain, second: plain }]
+  expect Crowd([horned, horned, hoofed]).cast(clerk.solution(:division), route)
+    == [Couple { first: 2, second: 1 }, Couple { first: 1, second: 2 }]
+}
