@@ -41,6 +41,7 @@ button.primary:hover { background: #ffdf99; }
 }
 
 .desk { display: grid; gap: 14px; }
+.floor { display: grid; grid-template-columns: minmax(0, 4fr) minmax(0, 5fr); gap: 14px; }
 
 .order-paper { display: grid; gap: 6px; padding: 16px 18px; border-radius: 14px; background: #f6eedc; color: #4a3f5e; }
 .order-paper h2 { font-size: 1.45rem; font-weight: 500; line-height: 1.2; color: #20173a; }

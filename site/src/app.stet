@@ -1,11 +1,12 @@
 import widgets/tabs
 import widgets/tooltips
 import ./body { Body }
-import ./workbench
 import ./clerk
 import ./editor { Editor }
 import ./motions { Motion }
 import ./portraits { Portrait }
+import ./square_view { Square }
+import ./workbench
 
 view Page() {
   <div class="house dark">
@@ -31,6 +32,9 @@ view Page() {
         <div class="desk">
           <OrderPaper motion={workbench.motion}/>
           <Editor/>
+        </div>
+        <div class="floor">
+          <Square/>
         </div>
       </tabs.Panel>
     </main>

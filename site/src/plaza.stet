@@ -5,7 +5,7 @@ import random
 import ./crowd { Couple }
 
 const strolling_speed = 0.12
-const hurrying_speed = 0.85
+const hurrying_speed = 1.0
 const greeting_seconds = 0.8
 const greeting_gap = 0.16
 const elbow_room = 0.27
@@ -57,7 +57,7 @@ pub fn Plaza.encounter_of(self, creature: Size) -> Encounter? {
 pub fn Plaza.advance(edit self, seconds: F64, is_mingling: Bool) -> List<Couple> {
   if @requests.first() is some(couple) {
     if @try_to_begin(couple) { _ = @requests.remove(0) }
-  } else if is_mingling and @encounters.size < @walkers.size.ceil_div(3) {
+  } else if is_mingling and @encounters.size < @walkers.size.ceil_div(4) {
     @begin_next()
   }
 
@@ -137,7 +137,7 @@ fn Plaza.try_to_begin(edit self, couple: Couple) -> Bool {
 // Meeting exactly halfway would soon draw the whole crowd into a heap in the middle.
 fn Plaza.clear_spot(edit self, near: Point) -> Point {
   var spots = List<Point>()
-  for _ in 0..6 { spots.push(near.toward(@any_spot(), 0.45)) }
+  for _ in 0..6 { spots.push(near.toward(@any_spot(), 0.8)) }
 
   spots.max_by(spot => @walkers.map(it => it.goal.distance_to(spot)).min() else 0.0) else near
 }

@@ -1,0 +1,63 @@
+import browser
+import ./figures { Scene }
+import ./scenery
+import ./square
+import ./stage { Stage, sharpness }
+
+var stage = stage_for_window()
+
+fn stage_for_window() -> Stage {
+  if Window.size().0 < 600 { :narrow } else { :wide }
+}
+
+task follow_window {
+  loop {
+    await Window.wait_for(["resize"])
+    @stage = stage_for_window()
+  }
+}
+
+pub view Square() {
+  <section class="square" id="square" aria-label="The square">
+    <Picture key={@stage}/>
+  </section>
+}
+
+view Picture() {
+  (width, height) = (@stage.width * sharpness, @stage.height * sharpness)
+
+  <div class="picture">
+    <canvas
+      width={width}
+      height={height}
+      aria-hidden="true"
+      on.mount={if element.get_context("2d") is some(pen) { scenery.paint(pen, @stage) }}
+    ></canvas>
+    <canvas
+      id="crowd"
+      width={width}
+      height={height}
+      role="img"
+      aria-label="{square.sitting.crowd.bodies.size} creatures in the square"
+      on.mount={await animate(element)}
+    ></canvas>
+  </div>
+}
+
+fn animate(canvas: HTMLCanvasElement) {
+  pen = canvas.get_context("2d") else return
+  var last_frame = await Window.next_frame()
+  loop {
+    now = await Window.next_frame()
+
+    // A hidden tab gets no frames, and shouldn't make up for them afterward.
+    square.advance(min(now - last_frame, 250.0) / 1000.0)
+    last_frame = now
+    figures.paint(pen, Scene {
+      stage: @stage,
+      sitting: square.sitting,
+      plaza: square.plaza,
+      time: square.seconds_passed,
+    })
+  }
+}
