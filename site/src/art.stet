@@ -4,6 +4,7 @@ import ./body { Body, Limb }
 
 pub const ink: Literal = "#150f2b"
 pub const eye_white: Literal = "#fffaf0"
+pub const spotlight: Literal = "#ffe9a8"
 
 pub const trunk = "M0-19C11-19 16-8 16 4C16 15 9 19 0 19C-9 19-16 15-16 4C-16-8-11-19 0-19Z"
 

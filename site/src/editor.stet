@@ -2,9 +2,11 @@
 import icons { Icon }
 import extra/sortable { Sortable }
 import ./body { Limb }
+import ./icon_button { IconButton }
 import ./papers { Article }
 import ./portraits { LimbIcon, Portrait }
 import ./rules { Change, Clause, Need, Role, Rule, can_apply }
+import ./square
 import ./wording
 import ./workbench
 
@@ -12,24 +14,12 @@ pub view Editor() {
   <section class="panel editor" aria-label="The etiquette" tabindex="-1">
     <header>
       <h2>"The etiquette"</h2>
-      <button
-        class="ghost icon small"
-        aria-label="Undo"
-        data-tip="Undo"
-        disabled={not workbench.can_undo}
-        on.click={workbench.undo_edit()}
-      >
+      <IconButton label="Undo" disabled={not workbench.can_undo} on.click={workbench.undo_edit()}>
         <Icon name={icons.undo_2}/>
-      </button>
-      <button
-        class="ghost icon small"
-        aria-label="Redo"
-        data-tip="Redo"
-        disabled={not workbench.can_redo}
-        on.click={workbench.redo_edit()}
-      >
+      </IconButton>
+      <IconButton label="Redo" disabled={not workbench.can_redo} on.click={workbench.redo_edit()}>
         <Icon name={icons.redo_2}/>
-      </button>
+      </IconButton>
     </header>
     <p class="note">
       if workbench.articles.is_empty() {
@@ -62,14 +52,12 @@ view RuleCard(article: Article) {
   <div class="rule">
     <div class="rule-heading">
       <h3>"Rule {at + 1}"</h3>
-      <button
-        class="ghost icon small"
-        aria-label="Delete rule {at + 1}"
-        data-tip="Delete"
-        on.click={workbench.remove_rule(id)}
-      >
+      <span class="note uses">
+        "used {(square.sitting.rule_uses.get(at) else 0).with_noun("time", "times")}"
+      </span>
+      <IconButton label="Delete rule {at + 1}" on.click={workbench.remove_rule(id)}>
         <Icon name={icons.x}/>
-      </button>
+      </IconButton>
     </div>
     <div class="role captions" aria-hidden="true">
       <span>"arrives with"</span><span>"grows or sheds"</span>

@@ -1,6 +1,6 @@
 // Paints the creatures, and the limbs that come and go when they meet.
 import browser
-import math { pi, tau }
+import math { pi }
 import ./art
 import ./body { Limb, Pair }
 import ./brush { Pen, disc, oval }
@@ -11,7 +11,7 @@ import ./sitting { Sitting }
 import ./stage { Stage, scale_at, sharpness }
 
 // All that one frame shows. `time` is in seconds.
-pub data Scene { stage: Stage, sitting: read Sitting, plaza: read Plaza, time: F64 }
+pub data Scene { stage: Stage, sitting: read Sitting, plaza: read Plaza, picked: Size?, time: F64 }
 
 pub fn paint(pen: Pen, scene: Scene) {
   pen.set_transform(sharpness, 0, 0, sharpness, 0, 0)
@@ -77,6 +77,7 @@ fn paint_creature(pen: Pen, scene: Scene, creature: Size) {
   lift = if body.hoof { 5.0 * (5.0 * beat).sin().abs() } else { 2.5 * (2.4 * beat).sin() }
   progress = scene.plaza.encounter_of(creature)?.progress else 1.0
 
+  if scene.picked == creature { oval(pen, ground.x, ground.y, 28.0, 10.0, art.spotlight) }
   oval(pen, ground.x, ground.y, 17.0 * scale - lift / 2.0, 5.0 * scale, "#0a061c70")
   pen.save()
   pen.translate(trunk.x, trunk.y - lift)

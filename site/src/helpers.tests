@@ -20,3 +20,12 @@ pub fn choose(tab: BrowserTab, motion: Motion) {
 }
 
 pub fn sentences(tab: BrowserTab) -> List<Text> { tab.texts(css(".sentence")) }
+
+// The crowd stands in its opening ring, and nobody has met.
+pub fn open_paused(motion: Motion, rules: [Rule]) -> BrowserTab {
+  tab = open_with(motion, rules)
+  tab.set_frame_rate(5)
+  tab.click("Pause")
+  tab.click("Start over")
+  tab
+}

@@ -27,7 +27,7 @@ pub type Plaza {
   rng: random.Rng,
 }
 
-fn Point.distance_to(self, other: Point) -> F64 { (other.x - @x).hypot(other.y - @y) }
+pub fn Point.distance_to(self, other: Point) -> F64 { (other.x - @x).hypot(other.y - @y) }
 
 // A negative distance moves away.
 fn Point.toward(self, goal: Point, distance: F64) -> Point {
@@ -61,7 +61,9 @@ pub fn Plaza.advance(edit self, seconds: F64, is_mingling: Bool) -> List<Couple>
     @begin_next()
   }
 
-  for creature in 0..@walkers.size { @walk(creature, seconds) }
+  for creature in 0..@walkers.size {
+    if is_mingling or not @is_free(creature) { @walk(creature, seconds) }
+  }
 
   @greet(seconds)
 }

@@ -8,9 +8,17 @@ import ./workbench
 // Walking is worked out in steps no longer than this, in seconds, whatever the frame rate.
 const longest_step = 0.04
 
+pub const meetings_in_a_skip = 100
+pub const paces: List<Int> = [1, 3, 10]
+
 pub var sitting = Sitting(workbench.motion, workbench.motion.opening_turnout(), workbench.etiquette)
 pub var plaza = Plaza(@sitting.crowd.bodies.size, [], 0)
 pub var seconds_passed = 0.0
+pub var is_mingling = not Window.matches_media("(prefers-reduced-motion: reduce)")
+pub var pace = 1
+
+// The creature that the player is about to introduce to another.
+pub var picked: Size? = none
 
 // A crowd that had lived under two etiquettes would say nothing about either, so it starts over.
 task follow_workbench {
@@ -23,13 +31,41 @@ task follow_workbench {
 pub fn convene(turnout: Turnout) {
   @sitting = Sitting(workbench.motion, turnout, workbench.etiquette)
   @plaza = Plaza(@sitting.crowd.bodies.size, [], Random.below(1 << 30))
+  @picked = none
+}
+
+pub fn start_over() { convene(copy @sitting.turnout) }
+
+pub fn set_pace(chosen: Int) { @pace = chosen }
+
+pub fn pause_or_play() {
+  @is_mingling = not @is_mingling
+  if not @is_mingling { @plaza.postpone() }
+}
+
+pub fn step() {
+  if @is_mingling { pause_or_play() }
+  @plaza.request_next()
+}
+
+pub fn skip_ahead() { hold(@plaza.skip(meetings_in_a_skip)) }
+
+// The second creature to be picked meets the first. Picking nobody, or the same one, lets go.
+pub fn pick(creature: Size?) {
+  first = @picked else {
+    @picked = creature
+    return
+  }
+
+  @picked = none
+  if creature is some(second) and second != first { @plaza.introduce(Couple { first, second }) }
 }
 
 pub fn advance(seconds: F64) {
-  @seconds_passed += seconds
-  var left = seconds
+  if @is_mingling { @seconds_passed += seconds }
+  var left = seconds * F64(@pace)
   while left > 0.0 {
-    hold(@plaza.advance(min(left, longest_step), true))
+    hold(@plaza.advance(min(left, longest_step), @is_mingling))
     left -= longest_step
   }
 }

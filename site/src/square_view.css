@@ -3,3 +3,9 @@
 .picture { position: relative; }
 .picture canvas { display: block; width: 100%; height: auto; }
 .picture canvas + canvas { position: absolute; inset: 0; }
+#crowd { cursor: pointer; }
+
+.caption {
+  position: absolute; inset: auto 12px 6px; display: flex; justify-content: space-between;
+  color: var(--quiet); font-size: 0.78rem; font-variant-numeric: tabular-nums; pointer-events: none;
+}

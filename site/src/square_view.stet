@@ -1,4 +1,6 @@
 import browser
+import ./controls { Controls }
+import ./plaza { Point }
 import ./figures { Scene }
 import ./scenery
 import ./square
@@ -20,6 +22,7 @@ task follow_window {
 pub view Square() {
   <section class="square" id="square" aria-label="The square">
     <Picture key={@stage}/>
+    <Controls/>
   </section>
 }
 
@@ -39,9 +42,27 @@ view Picture() {
       height={height}
       role="img"
       aria-label="{square.sitting.crowd.bodies.size} creatures in the square"
+      on.pointerdown={pick(event)}
       on.mount={await animate(element)}
     ></canvas>
+    <p class="caption">
+      <span class="prompt">
+        if square.picked is none {
+          "Press two creatures to introduce them."
+        } else {
+          "Now press the one that it should meet."
+        }
+      </span>
+      <span class="meetings">{square.sitting.meetings.with_noun("meeting", "meetings")}</span>
+    </p>
   </div>
+}
+
+fn pick(event: PointerEvent) {
+  scale = @stage.width / event.width
+  square.pick(
+    @stage.creature_at(Point { x: event.x * scale, y: event.y * scale }, square.plaza.walkers)
+  )
 }
 
 fn animate(canvas: HTMLCanvasElement) {
@@ -57,6 +78,7 @@ fn animate(canvas: HTMLCanvasElement) {
       stage: @stage,
       sitting: square.sitting,
       plaza: square.plaza,
+      picked: square.picked,
       time: square.seconds_passed,
     })
   }

@@ -1,5 +1,7 @@
-import test_tabs { BrowserTab, css, open_tab }
-import ./helpers { choose }
+import test_tabs { BrowserTab, css, open_blank_tab, open_tab, wait }
+import ./clerk
+import ./helpers { choose, open_paused }
+import ./rules { Role, Rule }
 
 with test_tabs
 
@@ -8,4 +10,105 @@ test "each motion brings its own crowd to the square" {
   expect tab.name_of(css("#crowd")) == "9 creatures in the square"
   choose(tab, :majority)
   expect tab.name_of(css("#crowd")) == "10 creatures in the square"
+}
+
+fn meetings(tab: BrowserTab) -> Text { tab.texts(css(".meetings"))[0] }
+
+// Positions are in the picture's own units, of which it's 800 wide.
+fn press_at(tab: BrowserTab, x: F64, y: F64) {
+  scale = tab.bounding_box(css("#crowd")).width / 800.0
+  tab.point_at(css("#crowd"), x * scale, y * scale)
+  tab.pointer_down()
+  tab.pointer_up()
+}
+
+fn color_at(tab: BrowserTab, x: F64, y: F64) -> Text {
+  scale = tab.bounding_box(css("#crowd")).width / 800.0
+  color = tab.color_at(css("#crowd"), x * scale, y * scale)
+  "#{color.r.hex(2)}{color.g.hex(2)}{color.b.hex(2)}"
+}
+
+// The horned one stands at x = 125, and the plain one at x = 675.
+fn open_with_two() -> BrowserTab {
+  tab = open_paused(:rumor, clerk.draft(:rumor))
+  for _ in 0..7 { tab.click("Fewer plain") }
+
+  tab
+}
+
+test "the right answer follows who came, and not the limbs that are left" {
+  tab = open_paused(:seconder, [Rule(Role(sheds: [:horn]), Role(sheds: [:horn]))])
+  tab.click("Skip 100 meetings")
+  expect tab.texts(css(".stepper output")) == ["3 horned", "6 plain"]
+  expect tab.texts(css(".answer b")) == ["all wings"]
+  tab.click("Fewer horned")
+  tab.click("Fewer horned")
+  expect tab.texts(css(".answer b")) == ["no wings"] and meetings(tab) == "0 meetings"
+}
+
+test "a crowd has at least two creatures, and at most twelve of a kind" {
+  tab = open_with_two()
+  expect tab.is_disabled("Fewer plain") and tab.is_disabled("Fewer horned")
+  for _ in 0..11 { tab.click("More horned") }
+  expect tab.is_disabled("More horned")
+    and tab.texts(css(".stepper output")) == ["12 horned", "1 plain"]
+}
+
+test "time can be paused, stepped, skipped and played" {
+  tab = open_paused(:rumor, [Rule(Role(has: [:tail]), Role()), Rule {}])
+  wait(3s)
+  expect meetings(tab) == "0 meetings"
+  tab.click("One meeting")
+  tab.click("One meeting")
+  wait(6s)
+  expect meetings(tab) == "2 meetings"
+  tab.click("Skip 100 meetings")
+  expect meetings(tab) == "102 meetings"
+  expect tab.texts(css(".uses")) == ["used 0 times", "used 102 times"]
+  tab.click("Play")
+  wait(3s)
+  expect meetings(tab) != "102 meetings"
+}
+
+test "changing a rule starts the same crowd over" {
+  tab = open_paused(:rumor, [])
+  tab.click("More horned")
+  tab.click("Skip 100 meetings")
+  tab.click("Add a rule")
+  expect meetings(tab) == "0 meetings"
+    and tab.texts(css(".stepper output")) == ["2 horned", "8 plain"]
+}
+
+test "each creature is painted with its own body" {
+  tab = open_with_two()
+  wait(1s)
+  expect (color_at(tab, 125.0, 210.0), color_at(tab, 675.0, 210.0)) == ("#b57d1f", "#6c5fb5")
+  tab.click("Skip 100 meetings")
+  wait(1s)
+  expect (color_at(tab, 125.0, 210.0), color_at(tab, 675.0, 210.0)) == ("#b57d1f", "#c5bbff")
+  expect color_at(tab, 696.0, 180.0) == "#d3f2ff" and color_at(tab, 104.0, 180.0) != "#d3f2ff"
+}
+
+test "pressing two creatures introduces them, but pressing one twice or the ground doesn't" {
+  tab = open_with_two()
+  for x in [125.0, 125.0, 125.0, 400.0, 675.0] { press_at(tab, x, 200.0) }
+  wait(4s)
+  expect meetings(tab) == "0 meetings" and tab.is_visible("Now press the one that it should meet.")
+  press_at(tab, 125.0, 200.0)
+  wait(4s)
+  expect meetings(tab) == "1 meeting"
+}
+
+test "a new crowd forgets who was picked" {
+  tab = open_with_two()
+  press_at(tab, 675.0, 200.0)
+  tab.click("More plain")
+  expect tab.is_visible("Press two creatures to introduce them.")
+}
+
+test "the square starts paused for someone who prefers less motion" {
+  tab = open_blank_tab()
+  tab.set_reduced_motion(true)
+  tab.visit("/")
+  expect tab.is_visible("Play")
 }
