@@ -56,3 +56,10 @@ button.primary:hover { background: #ffdf99; }
 .portrait { flex: none; width: 36px; height: 44px; }
 .portrait .unknown { fill: #ffffff0d; stroke: #ffffff38; stroke-dasharray: 3 3; }
 .limb-icon { width: 20px; height: 20px; }
+
+/* What became of a crowd has one color, wherever it's shown. */
+[data-outcome] { --outcome: var(--quiet); }
+[data-outcome=right] { --outcome: var(--good); }
+[data-outcome=wrong] { --outcome: var(--bad); }
+[data-outcome=stalled] { --outcome: var(--gold); }
+[data-outcome=restless] { --outcome: #dc9cff; }

@@ -1,6 +1,7 @@
 import widgets/tabs
 import widgets/tooltips
 import ./body { Body }
+import ./chart_view { Chart }
 import ./clerk
 import ./editor { Editor }
 import ./motions { Motion }
@@ -35,6 +36,7 @@ view Page() {
         </div>
         <div class="floor">
           <Square/>
+          <Chart/>
         </div>
       </tabs.Panel>
     </main>

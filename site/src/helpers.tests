@@ -29,3 +29,8 @@ pub fn open_paused(motion: Motion, rules: [Rule]) -> BrowserTab {
   tab.click("Start over")
   tab
 }
+
+pub fn color_at(tab: BrowserTab, canvas: Str, x: F64, y: F64) -> Text {
+  color = tab.color_at(css(canvas), x, y)
+  "#{color.r.hex(2)}{color.g.hex(2)}{color.b.hex(2)}"
+}

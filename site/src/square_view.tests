@@ -1,6 +1,6 @@
 import test_tabs { BrowserTab, css, open_blank_tab, open_tab, wait }
 import ./clerk
-import ./helpers { choose, open_paused }
+import ./helpers { choose, color_at, open_paused }
 import ./rules { Role, Rule }
 
 with test_tabs
@@ -22,10 +22,9 @@ fn press_at(tab: BrowserTab, x: F64, y: F64) {
   tab.pointer_up()
 }
 
-fn color_at(tab: BrowserTab, x: F64, y: F64) -> Text {
+fn paint_at(tab: BrowserTab, x: F64, y: F64) -> Text {
   scale = tab.bounding_box(css("#crowd")).width / 800.0
-  color = tab.color_at(css("#crowd"), x * scale, y * scale)
-  "#{color.r.hex(2)}{color.g.hex(2)}{color.b.hex(2)}"
+  color_at(tab, "#crowd", x * scale, y * scale)
 }
 
 // The horned one stands at x = 125, and the plain one at x = 675.
@@ -82,11 +81,11 @@ test "changing a rule starts the same crowd over" {
 test "each creature is painted with its own body" {
   tab = open_with_two()
   wait(1s)
-  expect (color_at(tab, 125.0, 210.0), color_at(tab, 675.0, 210.0)) == ("#b57d1f", "#6c5fb5")
+  expect (paint_at(tab, 125.0, 210.0), paint_at(tab, 675.0, 210.0)) == ("#b57d1f", "#6c5fb5")
   tab.click("Skip 100 meetings")
   wait(1s)
-  expect (color_at(tab, 125.0, 210.0), color_at(tab, 675.0, 210.0)) == ("#b57d1f", "#c5bbff")
-  expect color_at(tab, 696.0, 180.0) == "#d3f2ff" and color_at(tab, 104.0, 180.0) != "#d3f2ff"
+  expect (paint_at(tab, 125.0, 210.0), paint_at(tab, 675.0, 210.0)) == ("#b57d1f", "#c5bbff")
+  expect paint_at(tab, 696.0, 180.0) == "#d3f2ff" and paint_at(tab, 104.0, 180.0) != "#d3f2ff"
 }
 
 test "pressing two creatures introduces them, but pressing one twice or the ground doesn't" {

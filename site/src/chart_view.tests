@@ -1,0 +1,50 @@
+import test_tabs { BrowserTab, css, wait }
+import ./clerk
+import ./helpers { color_at, open_paused }
+import ./rules { Role, Rule }
+
+with test_tabs
+
+fn mood(tab: BrowserTab) -> Text { tab.texts(css(".mood b"))[0] }
+
+fn skip_to_the_end(tab: BrowserTab) {
+  for _ in 0..8 { tab.click("Skip 100 meetings") }
+}
+
+// The chart's colors from top to bottom, for a crowd of nine, this far across it.
+fn bands(tab: BrowserTab, across: F64) -> List<Text> {
+  box = tab.bounding_box(css("#chart"))
+  List.filled_by(
+    9,
+    row => color_at(tab, "#chart", box.width * across, box.height * (F64(row) + 0.5) / 9.0),
+  )
+}
+
+test "the chart, its legend and the tally follow the draft to its stall" {
+  tab = open_paused(:rumor, clerk.draft(:rumor))
+  expect mood(tab) == "Debating." and tab.texts(css(".tally")) == ["0 of 9 winged"]
+  expect tab.texts(css(".legend li")) == ["1 horned", "8 plain"]
+  expect bands(tab, 0.04).join("") == "#b57d1f" + "#6c5fb5".repeat(8)
+
+  skip_to_the_end(tab)
+  expect mood(tab) == "Stalled." and tab.texts(css(".tally")) == ["8 of 9 winged"]
+  expect tab.texts(css(".legend li")) == ["8 winged", "1 horned"]
+  expect bands(tab, 0.95).join("") == "#c5bbff".repeat(8) + "#b57d1f"
+}
+
+test "an agreement is right or wrong by the starting counts" {
+  tab = open_paused(:seconder, clerk.solution(:rumor))
+  skip_to_the_end(tab)
+  expect mood(tab) == "Agreed, and right."
+  tab.click("Fewer horned")
+  tab.click("Fewer horned")
+  skip_to_the_end(tab)
+  expect mood(tab) == "Agreed, but wrong."
+}
+
+test "a crowd that can't stop is called restless, and its chart runs on" {
+  tab = open_paused(:rumor, [Rule(Role(grows: [:wing]), Role(sheds: [:wing]))])
+  tab.click("Skip 100 meetings")
+  expect mood(tab) == "Restless."
+  expect tab.texts(css(".axis span")) == ["meeting 0", "pale bands are winged", "100"]
+}
