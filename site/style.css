@@ -35,6 +35,9 @@ button.primary:hover { background: #ffdf99; }
 }
 .masthead [role=tab][aria-selected=true] { border-color: var(--gold); box-shadow: 0 0 0 2px var(--gold); color: var(--text); }
 
+.motion-seat { position: absolute; inset: 0; display: grid; place-content: center; border-radius: inherit; }
+.motion-seat.passed { background: var(--good); color: var(--night); font-weight: 700; }
+
 .chamber {
   display: grid; grid-template-columns: 460px minmax(0, 1fr); align-items: start; gap: 14px;
   margin: 0; padding: 0;
@@ -44,6 +47,7 @@ button.primary:hover { background: #ffdf99; }
 .floor { display: grid; grid-template-columns: minmax(0, 4fr) minmax(0, 5fr); gap: 14px; }
 
 .order-paper { display: grid; gap: 6px; padding: 16px 18px; border-radius: 14px; background: #f6eedc; color: #4a3f5e; }
+.order-paper:focus { outline: none; }
 .order-paper h2 { font-size: 1.45rem; font-weight: 500; line-height: 1.2; color: #20173a; }
 .order-paper em { color: #9c2f52; }
 .eyebrow { font-size: 0.75rem; font-weight: 600; letter-spacing: 0.08em; text-transform: uppercase; }
@@ -63,3 +67,24 @@ button.primary:hover { background: #ffdf99; }
 [data-outcome=wrong] { --outcome: var(--bad); }
 [data-outcome=stalled] { --outcome: var(--gold); }
 [data-outcome=restless] { --outcome: #dc9cff; }
+
+@media (max-width: 1180px) {
+  .chamber { grid-template-columns: 430px minmax(0, 1fr); }
+  .floor { grid-template-columns: minmax(0, 1fr); }
+}
+
+@media (max-width: 900px) {
+  .house { padding: 0 10px 20px; }
+  .chamber { grid-template-columns: minmax(0, 1fr); }
+}
+
+@media (max-width: 560px) {
+  .masthead h1 { font-size: 1.3rem; }
+  .masthead [role=tablist] { display: grid; grid-template-columns: repeat(6, 1fr); order: 1; width: 100%; }
+  .masthead [role=tab] { width: auto; }
+}
+
+/* Where it all fits, the square stays in view beside a long list of rules. */
+@media (min-width: 1181px) and (min-height: 780px) {
+  .floor { position: sticky; top: 10px; }
+}

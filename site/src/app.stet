@@ -3,6 +3,7 @@ import widgets/tooltips
 import ./body { Body }
 import ./chart_view { Chart }
 import ./clerk
+import ./court_view { Court }
 import ./editor { Editor }
 import ./motions { Motion }
 import ./portraits { Portrait }
@@ -23,9 +24,7 @@ view Page() {
         selected={workbench.motion}
         on.select={workbench.open(value)}
       >
-        view label(motion) {
-          "{Int(motion) + 1}" <span class="sr-only">". {motion.title}"</span>
-        }
+        view label(motion) { <MotionSeat motion={motion}/> }
       </tabs.Tabs>
     </header>
     <main>
@@ -37,6 +36,7 @@ view Page() {
         <div class="floor">
           <Square/>
           <Chart/>
+          <Court/>
         </div>
       </tabs.Panel>
     </main>
@@ -44,8 +44,20 @@ view Page() {
   </div>
 }
 
+view MotionSeat(motion: Motion) {
+  has_passed = workbench.fewest_rules.has(motion)
+
+  <span class="motion-seat" class.passed={has_passed} data-tip={motion.title}>
+    "{Int(motion) + 1}"
+    <span class="sr-only">
+      ". {motion.title}"
+      if has_passed { ", passed" }
+    </span>
+  </span>
+}
+
 view OrderPaper(motion: Motion) {
-  <section class="order-paper" aria-label="The motion">
+  <section class="order-paper" id="order-paper" tabindex="-1" aria-label="The motion">
     <p class="eyebrow">"Motion {Int(motion) + 1} · {motion.title}"</p>
     <h2>"Make everyone grow a wing exactly when " <em>{motion.condition()}</em> "."</h2>
     <p>{clerk.briefing(motion)}</p>

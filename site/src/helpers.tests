@@ -1,6 +1,6 @@
 // Steps that several page tests share.
 import json
-import test_tabs { BrowserTab, css, open_tab }
+import test_tabs { BrowserTab, becomes_true, css, open_tab }
 import ./motions { Motion }
 import ./papers { Papers, as_articles }
 import ./rules { Rule }
@@ -33,4 +33,11 @@ pub fn open_paused(motion: Motion, rules: [Rule]) -> BrowserTab {
 pub fn color_at(tab: BrowserTab, canvas: Str, x: F64, y: F64) -> Text {
   color = tab.color_at(css(canvas), x, y)
   "#{color.r.hex(2)}{color.g.hex(2)}{color.b.hex(2)}"
+}
+
+pub fn report(tab: BrowserTab) -> List<Text> { tab.texts(css(".report h3, .report p")) }
+
+pub fn try_every_crowd(tab: BrowserTab) {
+  tab.click("Try every crowd")
+  expect becomes_true(10s, () => not tab.is_visible("In session…"))
 }

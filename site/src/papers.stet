@@ -3,17 +3,30 @@ import json { Json }
 import ./clerk
 import ./motions { Motion }
 import ./rules { Rule }
+import ./trial { Trial }
 
 // A rule, with an id that follows it when the list is reordered.
 pub data Article { key id: Size, rule: Rule }
 
-pub data Papers { motion: Motion = :rumor, etiquettes: Map<Motion, List<Article>> = Map() }
+pub data Papers {
+  motion: Motion = :rumor,
+  etiquettes: Map<Motion, List<Article>> = Map(),
+  // The size of the shortest etiquette that has passed each motion.
+  fewest_rules: Map<Motion, Size> = Map(),
+}
 
 pub Article is Json
 pub Papers is Json
 
 pub fn Papers.articles(self) -> List<Article> {
   @etiquettes.get(@motion) else as_articles(clerk.draft(@motion))
+}
+
+pub fn Papers.record_pass(edit self, trial: Trial) {
+  require trial.has_passed()
+
+  edit fewest = @fewest_rules.get_or_insert(trial.motion, trial.rules.size)
+  fewest = min(fewest, trial.rules.size)
 }
 
 pub fn as_articles(rules: [Rule]) -> List<Article> {

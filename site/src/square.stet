@@ -1,4 +1,5 @@
 // The crowd that's in the square now, and the passing of its time.
+import ./body { Pair }
 import ./crowd { Couple }
 import ./motions { Turnout }
 import ./plaza { Plaza }
@@ -28,9 +29,11 @@ task follow_workbench {
   convene(if is_same_motion { @sitting.turnout } else { workbench.motion.opening_turnout() })
 }
 
-pub fn convene(turnout: Turnout) {
+// The sitting opens with the meetings in `route`, and is then left to chance.
+pub fn convene(turnout: Turnout, route: [Pair] = []) {
   @sitting = Sitting(workbench.motion, turnout, workbench.etiquette)
-  @plaza = Plaza(@sitting.crowd.bodies.size, [], Random.below(1 << 30))
+  agenda = @sitting.crowd.cast(@sitting.rules, route)
+  @plaza = Plaza(@sitting.crowd.bodies.size, agenda, Random.below(1 << 30))
   @picked = none
 }
 

@@ -6,7 +6,8 @@ import ./rules { Rule }
 import ./settling
 
 // The most censuses that are followed for one crowd, which bounds the time and memory of a trial.
-pub const census_limit = 60_000
+// The most that one of the clerk's etiquettes needs is about 3,000.
+pub const census_limit = 20_000
 
 pub data Finding { turnout: Turnout, verdict: Verdict }
 

@@ -5,6 +5,7 @@ import extra/undo
 import ./motions { Motion }
 import ./papers { Article, Papers, unused_id }
 import ./rules { Rule }
+import ./trial { Trial }
 
 var history = undo.History<List<Article>>.new()
 
@@ -14,6 +15,7 @@ live saved = storage.slot("parliament-of-limbs", Papers {}, on.outside_change: @
 pub live motion = @saved.value.motion
 pub live articles = @saved.value.articles()
 pub live etiquette = @articles.map(article => article.rule)
+pub live fewest_rules = @saved.value.fewest_rules
 pub live can_undo = @history.can_undo()
 pub live can_redo = @history.can_redo()
 
@@ -22,6 +24,8 @@ pub fn open(chosen: Motion) {
   @history.clear()
   @saved.change(it => it.motion = chosen)
 }
+
+pub fn record_pass(trial: Trial) { @saved.change(it => it.record_pass(trial)) }
 
 pub fn add_rule() {
   revise(it => it.push(Article { id: unused_id(it), rule: Rule {} }))

@@ -1,0 +1,91 @@
+import test_tabs { becomes_true, css, wait }
+import ./clerk
+import ./helpers { choose, open_paused, report, try_every_crowd }
+import ./rules { Role, Rule }
+
+with test_tabs
+
+test "a newcomer sees the draft fail, watches why, mends it and moves on" {
+  set_time_limit(2m)
+  tab = open_paused(:rumor, clerk.draft(:rumor))
+  try_every_crowd(tab)
+  expect report(tab)
+    == ["Not passed", "11 of the 88 crowds tried can go wrong, starting with 1 horned and 1 plain."]
+  expect tab.texts(css(".key .note")) == ["always ends right: 77", "can stall: 11"]
+  expect tab.count(css(".passed")) == 0
+
+  tab.click("Watch it go wrong")
+  expect tab.texts(css(".stepper output")) == ["1 horned", "1 plain"]
+  expect becomes_true(5s, () => tab.is_visible("Stalled."))
+
+  tab.click("Rule 1, first: no change to the wing")
+  expect tab.count(css(".seat[data-outcome=untried]")) == 88
+  try_every_crowd(tab)
+  expect report(tab)
+    == ["Passed!", "88 crowds were tried, and every one settles on the right answer."]
+  tab.click("Next motion")
+  tab.reload()
+  expect tab.is_visible("Motion 2 · The Seconder")
+  expect tab.attribute(css(".passed"), "data-tip") == "The Rumor"
+}
+
+test "The Division reports the smaller number of crowds that it tried" {
+  set_time_limit(2m)
+  tab = open_paused(:division, clerk.solution(:division))
+  try_every_crowd(tab)
+  expect report(tab)[1] == "82 crowds were tried, and every one settles on the right answer."
+}
+
+test "each seat has its own crowd's verdict, and stands by its numbers on the axes" {
+  set_time_limit(2m)
+
+  // With nothing to cancel them, a lone hoof gives in to any horn, and two hooves never do.
+  tab = open_paused(:majority, clerk.solution(:division)[1..])
+  try_every_crowd(tab)
+  expect tab.texts(css(".key .note"))
+    == ["always ends right: 32", "can agree wrongly: 1", "can waver for ever: 55"]
+  seat = tab.bounding_box("3 horned and 6 hoofed: can waver for ever")
+  row = tab.bounding_boxes(css(".seats small", text: "6"))[0]
+  column = tab.bounding_boxes(css(".seats small", text: "3"))[1]
+  expect seat.y < row.y + row.height / 2.0 < seat.y + seat.height
+  expect seat.x < column.x + column.width / 2.0 < seat.x + seat.width
+}
+
+test "a failure that chance would rarely show is replayed in the square" {
+  set_time_limit(2m)
+
+  // The news is lost only if the two horns meet before either meets anyone else.
+  cancel = Rule(Role(has: [:horn], sheds: [:horn]), Role(has: [:horn], sheds: [:horn]))
+  spread = Rule(Role(has: [:wing]), Role(grows: [:wing]))
+  tab = open_paused(:rumor, [spread, cancel] + clerk.solution(:rumor))
+  try_every_crowd(tab)
+  tab.click("2 horned and 10 plain: can agree wrongly")
+  expect becomes_true(5s, () => tab.is_visible("Agreed, but wrong."))
+}
+
+test "a trial that's interrupted gives no verdict, and passes nothing" {
+  tab = open_paused(:rumor, clerk.solution(:rumor))
+  tab.click("Try every crowd")
+  wait(100ms)
+  expect report(tab) == ["In session…"]
+  if each(true, false) { tab.click("Add a rule") } else { choose(tab, :veto) }
+  wait(3s)
+  expect tab.count(css(".seat[data-outcome=untried]")) == 88 and tab.count(css(".passed")) == 0
+}
+
+test "an etiquette with too many futures gets no verdict" {
+  set_time_limit(5m)
+
+  // This answers rightly, but the winged go on shuffling all their other limbs.
+  tab = open_paused(:rumor, [
+    Rule(Role(has: [:wing]), Role(lacks: [:wing], grows: [:wing])),
+    Rule(Role(has: [:horn], lacks: [:wing], grows: [:wing]), Role()),
+    Rule(Role(has: [:wing, :tail], sheds: [:tail]), Role(has: [:tail], sheds: [:horn])),
+    Rule(Role(has: [:tail], grows: [:hoof]), Role(sheds: [:hoof, :tail])),
+    Rule(Role(has: [:wing], grows: [:horn]), Role(grows: [:tail])),
+    Rule(Role(grows: [:tail]), Role()),
+  ])
+  try_every_crowd(tab)
+  expect report(tab)[0] == "No verdict" and tab.count(css(".passed")) == 0
+  expect tab.count(css("button.seat[data-outcome=tangled]")) == 1
+}
