@@ -46,12 +46,6 @@ button.primary:hover { background: #ffdf99; }
 .desk { display: grid; gap: 14px; }
 .floor { display: grid; grid-template-columns: minmax(0, 4fr) minmax(0, 5fr); gap: 14px; }
 
-.order-paper { display: grid; gap: 6px; padding: 16px 18px; border-radius: 14px; background: #f6eedc; color: #4a3f5e; }
-.order-paper:focus { outline: none; }
-.order-paper h2 { font-size: 1.45rem; font-weight: 500; line-height: 1.2; color: #20173a; }
-.order-paper em { color: #9c2f52; }
-.eyebrow { font-size: 0.75rem; font-weight: 600; letter-spacing: 0.08em; text-transform: uppercase; }
-
 .panel { display: grid; grid-template-columns: minmax(0, 1fr); align-content: start; gap: 8px; padding: 10px 14px 14px; border-radius: 14px; background: var(--panel); }
 .panel > header { display: flex; flex-wrap: wrap; align-items: center; gap: 4px; min-height: 32px; }
 .panel > header h2 { margin-right: auto; font-size: 1.2rem; font-weight: 500; }

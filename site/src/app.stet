@@ -2,10 +2,10 @@ import widgets/tabs
 import widgets/tooltips
 import ./body { Body }
 import ./chart_view { Chart }
-import ./clerk
 import ./court_view { Court }
 import ./editor { Editor }
 import ./motions { Motion }
+import ./order_paper { OrderPaper }
 import ./portraits { Portrait }
 import ./square_view { Square }
 import ./workbench
@@ -54,12 +54,4 @@ view MotionSeat(motion: Motion) {
       if has_passed { ", passed" }
     </span>
   </span>
-}
-
-view OrderPaper(motion: Motion) {
-  <section class="order-paper" id="order-paper" tabindex="-1" aria-label="The motion">
-    <p class="eyebrow">"Motion {Int(motion) + 1} · {motion.title}"</p>
-    <h2>"Make everyone grow a wing exactly when " <em>{motion.condition()}</em> "."</h2>
-    <p>{clerk.briefing(motion)}</p>
-  </section>
 }

@@ -3,7 +3,7 @@ import ./motions { Motion }
 import ./rules { Role, Rule }
 
 pub table briefing(motion: Motion) -> Str {
-  :rumor      => "Has anyone seen a horn? The clerk has drafted a rule, but it leaves somebody out."
+  :rumor      => "These creatures remember nothing, and speak only in limbs. A wing means aye, and no wing means nay. Your rules say what two become when they meet. This draft leaves somebody out."
   :seconder   => "One horn only proposes. Nothing carries until a second horn is found."
   :veto       => "The house is for it, unless there's a single hoof anywhere in the square."
   :lone_voice => "One prophet is believed. Two are a quarrel, and none is a silence."

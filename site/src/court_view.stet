@@ -73,7 +73,7 @@ view Report() {
 view Passed(trial: Trial) {
   <h3 data-outcome="right">"Passed!"</h3>
   <p>"{trial.findings.size} crowds were tried, and every one settles on the right answer."</p>
-  if trial.motion.next() is some(next) {
+  if workbench.next_motion is some(next) {
     <button
       class="small"
       on.click={
@@ -83,6 +83,8 @@ view Passed(trial: Trial) {
     >
       "Next motion"<Icon name={icons.arrow_right}/>
     </button>
+  } else {
+    <p>"You've passed every motion. The house rises, on whatever limbs it has left."</p>
   }
 }
 

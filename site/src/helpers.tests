@@ -9,9 +9,14 @@ import ./rules { Rule }
 pub fn open_with(motion: Motion, rules: [Rule]) -> BrowserTab {
   var saved = Papers { motion }
   saved.etiquettes[motion] = as_articles(rules)
+  open_saved(saved)
+}
+
+pub fn open_saved(saved: Papers) -> BrowserTab {
   tab = open_tab("/")
   tab.store(:local, "parliament-of-limbs", json.encode(saved))
   tab.reload()
+  tab.set_frame_rate(5)
   tab
 }
 
@@ -24,7 +29,6 @@ pub fn sentences(tab: BrowserTab) -> List<Text> { tab.texts(css(".sentence")) }
 // The crowd stands in its opening ring, and nobody has met.
 pub fn open_paused(motion: Motion, rules: [Rule]) -> BrowserTab {
   tab = open_with(motion, rules)
-  tab.set_frame_rate(5)
   tab.click("Pause")
   tab.click("Start over")
   tab

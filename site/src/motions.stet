@@ -112,5 +112,3 @@ pub table Motion.opening_turnout(self) -> Turnout {
   :dead_heat            => Turnout { horned: 5, others: 5 }
   :two_thirds           => Turnout { horned: 7, others: 3 }
 }
-
-pub fn Motion.next(self) -> Motion? { Motion.all.get(Int(self) + 1) }

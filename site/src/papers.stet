@@ -29,6 +29,12 @@ pub fn Papers.record_pass(edit self, trial: Trial) {
   fewest = min(fewest, trial.rules.size)
 }
 
+// The next motion that hasn't been passed, going round to any that were skipped.
+pub fn Papers.next_motion(self) -> Motion? {
+  waiting = Motion.all.filter(other => not @fewest_rules.has(other))
+  waiting.first_where(other => Int(other) > Int(@motion)) else waiting.first()
+}
+
 pub fn as_articles(rules: [Rule]) -> List<Article> {
   List.filled_by(rules.size, id => Article { id, rule: rules[id] })
 }

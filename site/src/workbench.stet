@@ -3,7 +3,7 @@ import storage
 import extra/sortable
 import extra/undo
 import ./motions { Motion }
-import ./papers { Article, Papers, unused_id }
+import ./papers { Article, Papers, as_articles, unused_id }
 import ./rules { Rule }
 import ./trial { Trial }
 
@@ -16,6 +16,7 @@ pub live motion = @saved.value.motion
 pub live articles = @saved.value.articles()
 pub live etiquette = @articles.map(article => article.rule)
 pub live fewest_rules = @saved.value.fewest_rules
+pub live next_motion = @saved.value.next_motion()
 pub live can_undo = @history.can_undo()
 pub live can_redo = @history.can_redo()
 
@@ -32,6 +33,8 @@ pub fn add_rule() {
 }
 
 pub fn remove_rule(id: Size) { revise(it => it.retain(article => article.id != id)) }
+
+pub fn replace_rules(rules: [Rule]) { revise(it => it = as_articles(rules)) }
 
 pub fn set_rule(id: Size, rule: Rule) {
   revise(it => {

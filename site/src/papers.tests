@@ -1,0 +1,5 @@
+test "the next motion skips those that have passed, and goes round at the end" {
+  fewest_rules = Map.of([Motion.rumor, Motion.lone_voice], motion => (motion, Size(3)))
+  expect Papers { motion: :veto, fewest_rules }.next_motion() == :quorum
+  expect Papers { motion: :threes, fewest_rules }.next_motion() == :seconder
+}
