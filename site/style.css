@@ -25,7 +25,7 @@ button.primary:hover { background: #ffdf99; }
 .house { max-width: 1500px; margin: 0 auto; padding: 0 20px 20px; background: none; }
 
 .masthead { display: flex; flex-wrap: wrap; align-items: center; justify-content: space-between; gap: 8px 20px; padding: 10px 0; }
-.masthead h1 { display: flex; align-items: center; gap: 10px; font-size: 1.55rem; font-weight: 500; }
+.masthead h1 { display: flex; align-items: center; gap: 10px; margin-right: auto; font-size: 1.55rem; font-weight: 500; }
 
 .masthead [role=tablist] { display: flex; gap: 5px; padding: 3px; border: 0; box-shadow: none; background: none; overflow: visible; }
 .masthead [role=tab] {

@@ -1,9 +1,11 @@
+import icons { Icon }
 import widgets/tabs
 import widgets/tooltips
 import ./body { Body }
 import ./chart_view { Chart }
 import ./court_view { Court }
 import ./editor { Editor }
+import ./help { Help }
 import ./motions { Motion }
 import ./order_paper { OrderPaper }
 import ./portraits { Portrait }
@@ -11,12 +13,16 @@ import ./square_view { Square }
 import ./workbench
 
 view Page() {
-  <div class="house dark">
+  <div class="house dark" on.keydown={help.press(event)}>
     <header class="masthead">
       <h1>
         <Portrait body={Body { horn: true, hoof: true, tail: true, wing: true }}/>
         "A Parliament of Limbs"
       </h1>
+      <button class="ghost small" aria-label="How to play" on.click={help.open()}>
+        <Icon name={icons.book_open}/>
+        <span class="wide-only">"How to play"</span>
+      </button>
       <tabs.Tabs
         id="motions"
         aria-label="Motions"
@@ -40,6 +46,7 @@ view Page() {
         </div>
       </tabs.Panel>
     </main>
+    <Help/>
     <tooltips.Tooltips/>
   </div>
 }
