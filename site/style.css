@@ -70,6 +70,10 @@ button.primary:hover { background: #ffdf99; }
 @media (max-width: 900px) {
   .house { padding: 0 10px 20px; }
   .chamber { grid-template-columns: minmax(0, 1fr); }
+
+  /* The first screen shows the motion and then the creatures. */
+  .desk, .floor { display: contents; }
+  #order-paper, #square, #body-types { order: -1; }
 }
 
 @media (max-width: 560px) {

@@ -1,5 +1,6 @@
-import test_tabs { css, open_tab, role }
-import ./helpers { sentences }
+import test_tabs { css, open_tab, role, wait }
+import ./helpers { open_with, sentences }
+import ./clerk
 
 with test_tabs
 
@@ -25,4 +26,13 @@ test "the shortcuts work, but not behind the help" {
   tab.press("p")
   tab.press("t")
   expect sentences(tab).size == 1 and tab.is_visible("Play") and tab.is_visible("In session…")
+}
+
+test "the page fits a phone, a tablet and a small laptop, with the square on the first screen" {
+  tab = open_with(:threes, clerk.solution(:threes))
+  for width in [340, 390, 768, 920, 1200] {
+    tab.resize(width, 800)
+    expect not tab.overflows_horizontally(css("html"))
+    expect tab.bounding_box(css("#crowd")).y < 500.0
+  }
 }

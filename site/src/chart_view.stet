@@ -21,7 +21,7 @@ live last_meeting = chart.last_meeting_shown(square.sitting)
 live blocks = chart.blocks(square.sitting.record, @last_meeting)
 
 table Mood | heading: Str         | detail: Str {
-  debating | "Debating."          | "The vote isn't known to be final."
+  debating | "Debating."          | "It's too soon to call."
   right    | "Agreed, and right." | "No wing will come or go again."
   wrong    | "Agreed, but wrong." | "No wing will come or go again."
   stalled  | "Stalled."           | "The vote is split for good."
@@ -46,7 +46,7 @@ pub view Chart() {
 
   mood = mood_of(@ending, square.sitting.answer())
 
-  <section class="panel" aria-label="Body types">
+  <section class="panel" id="body-types" aria-label="Body types">
     <header>
       <h2>"Body types"</h2>
       <span class="note tally">"{@census.winged()} of {@census.size} winged"</span>

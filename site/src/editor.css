@@ -5,7 +5,7 @@
 .rule { display: grid; flex: 1; min-width: 0; }
 .rule-heading { display: flex; align-items: center; gap: 10px; }
 .rule-heading h3 { color: var(--gold); font-size: 1rem; }
-.rule-heading button { margin-left: auto; }
+.uses { margin-right: auto; }
 .sentence { margin-top: 4px; font-size: 0.87rem; line-height: 1.35; }
 .unreachable { margin-top: 4px; color: var(--bad); font-size: 0.82rem; }
 .add-rule { width: 100%; border: 1px dashed #5b4f96; background: none; }
