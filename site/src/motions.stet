@@ -46,7 +46,7 @@ pub table Motion.condition(self) -> Str {
   :dead_heat  => "the horned and the hoofed are tied"
   :two_thirds => "at least two thirds came horned"
   :landslide  => "the horned lead the hoofed by two or more"
-  :threes     => "the horned number a multiple of three"
+  :threes     => "a multiple of three came horned"
 }
 
 fn Motion.carries(self, turnout: Turnout) -> Bool {

@@ -5,8 +5,8 @@ em { color: #9c2f52; }
 
 .eyebrow, .stamp { font-size: 0.75rem; font-weight: 600; letter-spacing: 0.08em; text-transform: uppercase; }
 .stamp {
-  position: absolute; top: -6px; right: 10px; padding: 1px 8px; border: 3px double; border-radius: 6px;
-  background: var(--good); color: #0b3d2a; rotate: 3deg;
+  position: absolute; top: -4px; right: 10px; padding: 0 6px; border: 3px double; border-radius: 6px;
+  background: var(--good); color: #0b3d2a; font-size: 0.64rem; rotate: 3deg;
 }
 
 @media (prefers-reduced-motion: no-preference) {
@@ -17,5 +17,5 @@ em { color: #9c2f52; }
 details { margin: 0; padding: 0; border: 0; }
 summary { width: fit-content; margin: 0; padding: 2px 0; color: #5a3fb0; font-size: 0.87rem; font-weight: 600; }
 .hint { margin: 4px 0 8px; font-style: italic; }
-button { border-color: #b9ab92; background: none; color: #20173a; }
+button { border: 1px solid #b9ab92; background: none; color: #20173a; }
 button:hover { background: #eadfc6; }
