@@ -36,3 +36,9 @@ test "the page fits a phone, a tablet and a small laptop, with the square on the
     expect tab.bounding_box(css("#crowd")).y < 500.0
   }
 }
+
+test "pressing things at random breaks nothing" {
+  set_time_limit(3m)
+  tab = open_with(:majority, clerk.solution(:majority))
+  tab.run_random_steps(80)
+}

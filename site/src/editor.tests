@@ -76,3 +76,12 @@ test "rules can still be edited when nothing can be saved" {
   tab.click("Add a rule")
   expect sentences(tab) == [draft, blank, blank]
 }
+
+test "damaged saved work is set aside, even if it only gives two rules the same id" {
+  tab = open_with(:rumor, [Rule {}, Rule {}])
+  saved = tab.stored(:local, "parliament-of-limbs") else panic("it was just saved")
+  tab.store(:local, "parliament-of-limbs", saved.replace(`"id":1`, each(`"id":0`, "nonsense")))
+  tab.reload()
+  tab.click("Add a rule")
+  expect sentences(tab) == [draft, blank]
+}

@@ -13,7 +13,7 @@ pub data Papers {
   etiquettes: Map<Motion, List<Article>> = Map(),
   // The size of the shortest etiquette that has passed each motion.
   fewest_rules: Map<Motion, Size> = Map(),
-}
+} where etiquettes.all((_, articles) => have_own_ids(articles))
 
 pub Article is Json
 pub Papers is Json
@@ -33,6 +33,10 @@ pub fn Papers.record_pass(edit self, trial: Trial) {
 pub fn Papers.next_motion(self) -> Motion? {
   waiting = Motion.all.filter(other => not @fewest_rules.has(other))
   waiting.first_where(other => Int(other) > Int(@motion)) else waiting.first()
+}
+
+fn have_own_ids(articles: [Article]) -> Bool {
+  Set.of(articles.map(article => article.id)).size == articles.size
 }
 
 pub fn as_articles(rules: [Rule]) -> List<Article> {

@@ -42,7 +42,7 @@ view Picture() {
       height={height}
       role="img"
       aria-label="{square.sitting.crowd.bodies.size} creatures in the square"
-      on.pointerdown={pick(event)}
+      on.pointerup={pick(event)}
       on.mount={await animate(element)}
     ></canvas>
     <p class="caption">

@@ -111,3 +111,11 @@ test "the square starts paused for someone who prefers less motion" {
   tab.visit("/")
   expect tab.is_visible("Play")
 }
+
+test "a finger that scrolls the page from a creature doesn't pick it" {
+  tab = open_with_two()
+  scale = tab.bounding_box(css("#crowd")).width / 800.0
+  tab.finger_down(css("#crowd"), 125.0 * scale, 200.0 * scale)
+  tab.cancel_touch()
+  expect tab.is_visible("Press two creatures to introduce them.")
+}
