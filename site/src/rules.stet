@@ -121,6 +121,10 @@ fn Rule.fits_in_order(self, pair: Pair) -> Bool {
 
 // A rule doesn't care which of the two walked up to the other.
 pub fn Rule.matches(self, pair: Pair) -> Bool {
+  claim result
+    == ((@first.fits(pair.first) and @second.fits(pair.second))
+      or (@first.fits(pair.second) and @second.fits(pair.first)))
+
   @fits_in_order(pair) or @fits_in_order(pair.swapped())
 }
 

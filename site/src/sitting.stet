@@ -43,6 +43,11 @@ pub fn Sitting.answer(self) -> Vote { @motion.answer(@turnout) }
 pub fn Sitting.meet(edit self, couple: Couple) {
   // A crowd can't change the right answer by shedding its horns.
   claim @answer() == old @answer()
+  claim every other in 0..@crowd.bodies.size {
+    other == couple.first
+      or other == couple.second
+      or @crowd.bodies[other] == (old @crowd).bodies[other]
+  }
 
   before = @crowd.pair(couple.first, couple.second)
   @crowd.meet(@rules, couple.first, couple.second)

@@ -19,6 +19,7 @@ pub type Trial {
   pub readonly findings: List<Finding> = [],
 }
   claim @findings.size <= @turnouts.size
+  claim every at in 0..@findings.size { @findings[at].turnout == @turnouts[at] }
   claim every at in 0..@findings.size {
     if @findings[at].verdict is :sound { gets_right(@rules, @motion, @turnouts[at]) }
   }
