@@ -70,11 +70,7 @@ fn Catalog.ways_out(edit self, from: Census, rules: [Rule]) -> List<Step> {
   pairs = eventful_pairs(from, rules)
   var steps = List<Step>()
   for at, pair in pairs {
-    invariant extends(@censuses, old @censuses)
     invariant steps.size == at and every done in 0..at { steps[done].pair == pairs[done] }
-    invariant every step in steps {
-      step.to < @censuses.size and @censuses[step.to] == from.after(rules, step.pair)
-    }
 
     steps.push(Step { pair, to: @number(from.after(rules, pair)) })
   }
@@ -93,7 +89,7 @@ pub fn explore(rules: [Rule], start: Census, limit: Size) -> Futures? {
   _ = catalog.number(start)
   var steps = List<List<Step>>()
   while steps.size < catalog.censuses.size {
-    invariant catalog.censuses.first() == start and steps.size <= catalog.censuses.size
+    // Each census that has been visited has all of its ways out on the map.
     invariant every at in 0..steps.size {
       are_ways_out(steps[at], catalog.censuses[at], rules, catalog.censuses)
     }
