@@ -49,7 +49,7 @@ These are **only tested**:
 - That the clerk's rules pass each motion.
 - That chance brings every pair together in the square, which is what turns "can always settle"
   into "does settle in the end".
-- All that the page draws, says and saves.
+- What the page draws, says and saves.
 
 ## What was decided where the brief is silent
 

@@ -2,11 +2,10 @@
 import browser
 import math { pi }
 import ./art
-import ./body { Limb, Pair }
+import ./body { Limb }
 import ./brush { Pen, disc, oval }
 import ./crowd { Couple }
 import ./plaza { Plaza }
-import ./rules { first_match }
 import ./sitting { Sitting }
 import ./stage { Stage, scale_at, sharpness }
 
@@ -48,9 +47,7 @@ fn paint_approach(pen: Pen, scene: Scene, couple: Couple) {
 
 // Names the rule that a couple is following, above their heads.
 fn paint_citation(pen: Pen, scene: Scene, couple: Couple, progress: F64) {
-  previous = scene.sitting.previous
-  pair = Pair { first: previous[couple.first], second: previous[couple.second] }
-  rule = first_match(scene.sitting.rules, pair) else return
+  citation = scene.sitting.citation(couple) else return
   first = scene.stage.trunk(scene.plaza.walkers[couple.first].at)
   second = scene.stage.trunk(scene.plaza.walkers[couple.second].at)
   (x, y) = ((first.x + second.x) / 2.0, first.y - 48.0 - 10.0 * progress)
@@ -62,7 +59,7 @@ fn paint_citation(pen: Pen, scene: Scene, couple: Couple, progress: F64) {
   pen.fill_style = art.ink
   pen.font = "600 12px system-ui, sans-serif"
   pen.text_align = :center
-  pen.fill_text("Rule {rule + 1}", x, y + 4.0, 44)
+  pen.fill_text(citation, x, y + 4.0, 44)
   pen.global_alpha = 1
 }
 

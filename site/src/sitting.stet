@@ -1,5 +1,5 @@
 // One crowd's time in the square, with a record of what has happened to it.
-import ./body { Body }
+import ./body { Body, Pair }
 import ./census { Census, Vote }
 import ./crowd { Couple, Crowd }
 import ./motions { Motion, Turnout }
@@ -58,4 +58,10 @@ pub fn Sitting.meet(edit self, couple: Couple) {
   if @crowd.pair(couple.first, couple.second) == before { return }
   @record.push(Entry { meeting: @meetings, census: @crowd.census() })
   if @record.size > longest_record { _ = @record.remove(0) }
+}
+
+// Names the rule that governed a couple who have just met.
+pub fn Sitting.citation(self, couple: Couple) -> Text? {
+  arrived = Pair { first: @previous[couple.first], second: @previous[couple.second] }
+  first_match(@rules, arrived).map(at => "Rule {at + 1}")
 }

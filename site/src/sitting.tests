@@ -25,3 +25,12 @@ test "a route is cast with the bodies that creatures have by then" {
   expect Crowd([horned, horned, hoofed]).cast(clerk.solution(:division), route)
     == [Couple { first: 2, second: 1 }, Couple { first: 1, second: 2 }]
 }
+
+test "a citation goes by the bodies that the couple arrived with" {
+  var sitting = Sitting(:division, Turnout { horned: 2, others: 1 }, clerk.solution(:division))
+  couple = Couple { first: 2, second: 0 }
+  sitting.meet(couple)
+  expect sitting.citation(couple) == "Rule 1"
+  sitting.meet(couple)
+  expect sitting.citation(couple) is none
+}

@@ -119,3 +119,12 @@ test "a finger that scrolls the page from a creature doesn't pick it" {
   tab.cancel_touch()
   expect tab.is_visible("Press two creatures to introduce them.")
 }
+
+test "at ten times the speed, two creatures meet many times in three seconds" {
+  // A meeting takes from 0.8 to about 2 seconds, with the walk.
+  tab = open_with_two()
+  tab.click("10×")
+  tab.click("Play")
+  wait(3s)
+  expect meetings(tab).cut(' ').0.to_int() is some(14..=38)
+}
