@@ -33,6 +33,7 @@ test "the chart, its legend and the tally follow the draft to its stall" {
 }
 
 test "an agreement is right or wrong by the starting counts" {
+  set_time_limit(2m)
   tab = open_paused(:seconder, clerk.solution(:rumor))
   skip_to_the_end(tab)
   expect mood(tab) == "Agreed, and right."

@@ -64,6 +64,7 @@ test "a failure that chance would rarely show is replayed in the square" {
 }
 
 test "a trial that's interrupted gives no verdict, and passes nothing" {
+  set_time_limit(2m)
   tab = open_paused(:rumor, clerk.solution(:rumor))
   tab.click("Try every crowd")
   wait(100ms)

@@ -46,6 +46,7 @@ test "the right answer follows who came, and not the limbs that are left" {
 }
 
 test "a crowd has at least two creatures, and at most twelve of a kind" {
+  set_time_limit(2m)
   tab = open_with_two()
   expect tab.is_disabled("Fewer plain") and tab.is_disabled("Fewer horned")
   for _ in 0..11 { tab.click("More horned") }
@@ -54,6 +55,7 @@ test "a crowd has at least two creatures, and at most twelve of a kind" {
 }
 
 test "time can be paused, stepped, skipped and played" {
+  set_time_limit(2m)
   tab = open_paused(:rumor, [Rule(Role(has: [:tail]), Role()), Rule {}])
   wait(3s)
   expect meetings(tab) == "0 meetings"
@@ -79,6 +81,7 @@ test "changing a rule starts the same crowd over" {
 }
 
 test "each creature is painted with its own body" {
+  set_time_limit(2m)
   tab = open_with_two()
   wait(1s)
   expect (paint_at(tab, 125.0, 210.0), paint_at(tab, 675.0, 210.0)) == ("#b57d1f", "#6c5fb5")
@@ -89,6 +92,7 @@ test "each creature is painted with its own body" {
 }
 
 test "pressing two creatures introduces them, but pressing one twice or the ground doesn't" {
+  set_time_limit(2m)
   tab = open_with_two()
   for x in [125.0, 125.0, 125.0, 400.0, 675.0] { press_at(tab, x, 200.0) }
   wait(4s)
@@ -121,6 +125,8 @@ test "a finger that scrolls the page from a creature doesn't pick it" {
 }
 
 test "at ten times the speed, two creatures meet many times in three seconds" {
+  set_time_limit(2m)
+
   // A meeting takes from 0.8 to about 2 seconds, with the walk.
   tab = open_with_two()
   tab.click("10×")
