@@ -19,6 +19,8 @@ pub fn Crowd.new(bodies: [Body]) -> Crowd {
 pub fn Crowd.census(self) -> Census { Census.of(@bodies) }
 
 pub fn Crowd.pair(self, first: Size, second: Size) -> Pair {
+  claim result.first == @bodies[first] and result.second == @bodies[second]
+
   Pair { first: @bodies[first], second: @bodies[second] }
 }
 

@@ -3,7 +3,7 @@ import ./body { Body, Pair }
 import ./census { Census, Vote }
 import ./crowd { Couple, Crowd }
 import ./motions { Motion, Turnout }
-import ./rules { Rule, first_match }
+import ./rules { Rule, first_match, outcome }
 
 // A restless crowd goes on changing for ever, so only this many changes are remembered.
 pub const longest_record = 240
@@ -24,8 +24,13 @@ pub type Sitting {
   pub readonly record: List<Entry>,
 }
   claim @crowd.bodies.size == @turnout.size()
+  // The crowd began with the bodies of the turnout that it's judged against.
+  claim @crowd.at_start == @motion.bodies(@turnout)
 
 pub fn Sitting.new(motion: Motion, turnout: Turnout, rules: [Rule]) -> Sitting {
+  claim result.motion == motion and result.turnout == turnout and result.rules == rules
+  claim result.crowd.bodies == motion.bodies(turnout) and result.meetings == 0
+
   crowd = Crowd(motion.bodies(turnout))
   Sitting {
     motion,
@@ -41,13 +46,24 @@ pub fn Sitting.new(motion: Motion, turnout: Turnout, rules: [Rule]) -> Sitting {
 pub fn Sitting.answer(self) -> Vote { @motion.answer(@turnout) }
 
 pub fn Sitting.meet(edit self, couple: Couple) {
-  // A crowd can't change the right answer by shedding its horns.
-  claim @answer() == old @answer()
+  // Each of the two becomes what the rules make of it, and nobody else changes.
+  spec arrived = old Pair {
+    first: @crowd.bodies[couple.first],
+    second: @crowd.bodies[couple.second],
+  }
+
+  claim @crowd.bodies[couple.first] == outcome(@rules, arrived).first
+  claim @crowd.bodies[couple.second] == outcome(@rules, arrived).second
   claim every other in 0..@crowd.bodies.size {
     other == couple.first
       or other == couple.second
       or @crowd.bodies[other] == (old @crowd).bodies[other]
   }
+
+  // A crowd can't change the right answer by shedding its horns.
+  claim @answer() == old @answer()
+  claim @motion == old @motion and @turnout == old @turnout and @rules == old @rules
+  claim @meetings == old @meetings + 1
 
   before = @crowd.pair(couple.first, couple.second)
   @crowd.meet(@rules, couple.first, couple.second)
