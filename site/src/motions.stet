@@ -66,8 +66,29 @@ fn Motion.carries(self, turnout: Turnout) -> Bool {
   }
 }
 
+// Each motion's condition again, read from its words and counted on the bodies that came. Keep it
+// apart from `carries`, which it checks.
+pub spec fn Motion.holds_of(self, came: [Body]) -> Bool {
+  (horns, hooves) = (came.count(body => body.horn), came.count(body => body.hoof))
+  match self {
+    :rumor => horns > 0
+    :seconder => horns > 1
+    :veto => hooves == 0
+    :lone_voice => horns == 1
+    :quorum => horns > 2
+    :division | :majority => horns - hooves > 0
+    :odd => horns % 2 != 0
+    :dead_heat => horns - hooves == 0
+    :two_thirds => horns >= 2 * (came.size - horns)
+    :landslide => horns - hooves > 1
+    :threes => horns / 3 * 3 == horns
+  }
+}
+
 // The answer depends on who came, and never on the limbs that they have by now.
 pub fn Motion.answer(self, turnout: Turnout) -> Vote {
+  claim (result == :aye) == @holds_of(@bodies(turnout))
+
   // Neither a tie nor a minority ever wins a majority vote.
   claim if self == :majority {
     (result == :aye)
@@ -81,6 +102,9 @@ pub fn Motion.bodies(self, turnout: Turnout) -> List<Body> {
   claim result.size == turnout.size()
   claim result.count(body => body == horned) == turnout.horned
   claim result.count(body => body == @others) == turnout.others
+
+  // Nobody comes with a vote already cast.
+  claim every body in result { not body.wing and not body.tail }
 
   List.filled(turnout.horned, horned) + List.filled(turnout.others, @others)
 }

@@ -21,6 +21,24 @@ expect answers(:two_thirds, 6) == "....AAA" and answers(:two_thirds, 5) == "....
 expect answers(:landslide, 6) == "....AAA" and answers(:landslide, 5) == "....AA"
 expect answers(:threes, 6) == "A..A..A"
 
+// No claim can read English, so this sets each motion's words beside answers worked out by hand.
+fn as_put(motion: Motion) -> (Text, Text) { (motion.condition(), answers(motion, 12)) }
+
+test as_put {
+  :rumor      => ("at least one came horned", ".AAAAAAAAAAAA")
+  :seconder   => ("at least two came horned", "..AAAAAAAAAAA")
+  :veto       => ("nobody came hoofed", "............A")
+  :lone_voice => ("just one came horned", ".A...........")
+  :quorum     => ("at least three came horned", "...AAAAAAAAAA")
+  :division   => ("more came horned than hoofed", ".......AAAAAA")
+  :majority   => ("the horned outnumber the hoofed", ".......AAAAAA")
+  :odd        => ("an odd number came horned", ".A.A.A.A.A.A.")
+  :dead_heat  => ("the horned and the hoofed are tied", "......A......")
+  :two_thirds => ("at least two thirds came horned", "........AAAAA")
+  :landslide  => ("the horned lead the hoofed by two or more", ".......AAAAAA")
+  :threes     => ("a multiple of three came horned", "A..A..A..A..A")
+}
+
 test "each crowd of 2 to 12 is tried once, but for ties in The Division" {
   motion = each(Motion.all)
   turnouts = motion.turnouts()

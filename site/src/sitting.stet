@@ -43,7 +43,11 @@ pub fn Sitting.new(motion: Motion, turnout: Turnout, rules: [Rule]) -> Sitting {
   }
 }
 
-pub fn Sitting.answer(self) -> Vote { @motion.answer(@turnout) }
+pub fn Sitting.answer(self) -> Vote {
+  claim (result == :aye) == @motion.holds_of(@crowd.at_start)
+
+  @motion.answer(@turnout)
+}
 
 pub fn Sitting.meet(edit self, couple: Couple) {
   // Each of the two becomes what the rules make of it, and nobody else changes.
