@@ -114,16 +114,50 @@ pub fn Motion.excuses(self, turnout: Turnout) -> Bool {
   self == :division and turnout.horned == turnout.others
 }
 
+// The list has each crowd of 2 to 12 once and no other, but no ties for The Division. The numbers
+// are written out, so that a slip in a constant or in `excuses` can't change them too.
+pub spec fn Motion.is_full_list(self, turnouts: [Turnout]) -> Bool {
+  turnouts.size == (if self == :division { 82 } else { 88 }) and every turnout: Turnout {
+    turnouts.count(it => it == turnout) == Int(@must_get_right(turnout))
+  }
+}
+
+pub spec fn Motion.must_get_right(self, turnout: Turnout) -> Bool {
+  2 <= turnout.horned + turnout.others <= 12
+    and not (self == :division and turnout.horned == turnout.others)
+}
+
 // Every crowd that an etiquette has to get right, from the smallest up.
 pub fn Motion.turnouts(self) -> List<Turnout> {
+  claim @is_full_list(result)
+
   var turnouts = List<Turnout>()
-  for size in smallest_crowd..=largest_crowd {
-    for horns in 0..=size {
+  for size in smallest_crowd..largest_crowd + 1 {
+    invariant has_all_before(turnouts, size, 0)
+
+    for horns in 0..size + 1 {
+      invariant has_all_before(turnouts, size, horns)
+
       turnouts.push(Turnout { horned: horns, others: size - horns })
     }
   }
 
+  prove turnouts.size == 88 and turnouts.count(it => it.horned == it.others) == 6
+  prove turnouts.count(it => not @excuses(it))
+    == turnouts.size
+      - if self == :division { turnouts.count(it => it.horned == it.others) } else { 0 }
   turnouts.filter(turnout => not @excuses(turnout))
+}
+
+// The list has the crowds that are smaller than `size`, and those of that size with fewer horns.
+spec fn has_all_before(turnouts: [Turnout], size: Int, horns: Int) -> Bool {
+  2 * turnouts.size == size * (size + 1) - 6 + 2 * horns
+    and turnouts.count(it => it.horned == it.others)
+      == (size - 1) / 2 + Int(size % 2 == 0 and 2 * horns > size)
+    and every turnout: Turnout {
+      turnouts.count(it => it == turnout)
+        == Int(2 <= turnout.size() < size or (turnout.size() == size and turnout.horned < horns))
+    }
 }
 
 // The crowd that's in the square when the motion is opened.

@@ -18,6 +18,7 @@ pub type Trial {
   // One for each of the turnouts that have been tried so far.
   pub readonly findings: List<Finding> = [],
 }
+  claim @motion.is_full_list(@turnouts)
   claim @findings.size <= @turnouts.size
   claim every at in 0..@findings.size { @findings[at].turnout == @turnouts[at] }
   claim every at in 0..@findings.size {
@@ -31,6 +32,7 @@ spec fn gets_right(rules: [Rule], motion: Motion, turnout: Turnout) -> Bool {
 
 pub fn Trial.new(motion: Motion, rules: [Rule]) -> Trial {
   claim result.motion == motion and result.rules == rules and result.turnouts == motion.turnouts()
+  claim result.findings.is_empty()
 
   Trial { motion, rules, turnouts: motion.turnouts() }
 }
@@ -43,6 +45,7 @@ pub fn Trial.is_over(self) -> Bool {
 pub fn Trial.with_next_crowd(self) -> Trial {
   require not @is_over()
   claim result.findings.size == @findings.size + 1
+  claim result.findings[..@findings.size] == @findings
   claim identical(result, Trial { ..self, findings: result.findings })
 
   turnout = @turnouts[@findings.size]
@@ -54,6 +57,18 @@ pub fn Trial.has_passed(self) -> Bool {
   claim if result { @findings.size == @turnouts.size }
   claim if result {
     every turnout in @turnouts { gets_right(@rules, @motion, turnout) }
+  }
+
+  // Whatever the trial's own list has, no crowd of 2 to 12 can go wrong under rules that passed.
+  claim if result {
+    every turnout: Turnout {
+      if @motion.must_get_right(turnout) { gets_right(@rules, @motion, turnout) }
+    }
+  }
+
+  // A pass reports the number of findings, in which each of those crowds counts once.
+  claim if result {
+    @motion.is_full_list(@findings.map(finding => finding.turnout))
   }
 
   @findings.size == @turnouts.size and @findings.all(finding => finding.verdict is :sound)
