@@ -1,6 +1,6 @@
 import ./body { Body, Limb, hoofed, horned, plain }
-import ./crowd { Crowd }
 import ./rules { Clause, Role }
+import ./slow_model { Model, drawn_rules }
 
 const limit = 10_000
 const tell_other = Rule(Role(has: [:horn]), Role(grows: [:wing]))
@@ -54,29 +54,6 @@ test "a crowd with too many futures gets no verdict" {
   expect ending_of([tell_both], crowd, 2) is none
 }
 
-// A slow model, which follows each creature by itself and never takes a census.
-fn reachable(rules: [Rule], start: [Body]) -> List<List<Body>> {
-  var found: List<List<Body>> = [start], at = 0
-  while at < found.size {
-    for first in 0..start.size {
-      for second in 0..start.size {
-        if first == second { continue }
-        var crowd = Crowd(found[at])
-        crowd.meet(rules, first, second)
-        if not found.has(crowd.bodies) { found.push(crowd.bodies) }
-      }
-    }
-
-    at += 1
-  }
-
-  found
-}
-
-fn is_settled(rules: [Rule], bodies: [Body], answer: Vote) -> Bool {
-  reachable(rules, bodies).all(later => later.all(body => body.wing == (answer == :aye)))
-}
-
 // Rules drawn whole ask for so much that they hardly ever match, so these have few clauses.
 type Sketch { rule: Int where 0 <= it < 3, is_first: Bool, limb: Limb, clause: Clause }
 
@@ -91,26 +68,71 @@ fn rules_from(sketches: [Sketch]) -> List<Rule> {
   rules.filter(rule => rule != Rule {})
 }
 
+// The bodies after these meetings, each between the first two creatures that have those bodies.
+fn acted_out(rules: [Rule], start: [Body], route: [Pair]) -> List<Body> {
+  var bodies: List<Body> = start
+  for pair in route {
+    for body in [pair.first, pair.second] {
+      _ = bodies.remove(bodies.find(body) else panic("nobody is left to play this part"))
+    }
+
+    parted = outcome(rules, pair)
+    bodies.extend([parted.first, parted.second])
+  }
+
+  bodies
+}
+
+fn checked_verdict(rules: [Rule], bodies: [Body], answer: Vote) -> Verdict {
+  model = Model(rules, bodies)
+  found = judge(rules, Census.of(bodies), answer, model.census_count())
+  expect (found == :sound) == model.always_settles(answer)
+  expect ending_of(rules, Census.of(bodies), limit) == model.ending()
+
+  // The judge gives up exactly when there are more censuses than its limit.
+  expect found != :tangled
+  expect judge(rules, Census.of(bodies), answer, model.census_count() - 1) == :tangled
+
+  if found is :flawed(ending, route) {
+    expect ending != :agreed(answer)
+
+    // The crowd comes to that ending at the route's last meeting, and to none before it.
+    for done in 0..=route.size {
+      so_far = acted_out(rules, bodies, route[..done])
+      expected: Ending? = if done == route.size { ending } else { none }
+      expect Model(rules, so_far).ending() == expected
+      expect ending_of(rules, Census.of(so_far), limit) == expected
+    }
+  }
+
+  found
+}
+
 test "the judge agrees with the slow model" (
   sketches: [Sketch; 7],
   bodies: [Body; 3],
   answer: Vote,
 ) {
   set_time_limit(2m)
-  rules = rules_from(sketches)
-  is_sound = reachable(rules, bodies).all(middle => {
-    reachable(rules, middle).any(end => is_settled(rules, end, answer))
-  })
+  _ = checked_verdict(rules_from(sketches), bodies, answer)
+}
 
-  found = verdict(rules, bodies, answer)
-  expect (found == :sound) == is_sound
-  if found is :flawed(ending, route) {
-    var census = Census.of(bodies)
-    for pair in route {
-      expect census.can_meet(pair)
-      census = census.after(rules, pair)
+test "the judge and the slow model agree on drawn rules that come to every kind of ending" {
+  set_time_limit(2m)
+  crowds: List<List<Body>> = [
+    [horned, hoofed],
+    [horned, plain, plain],
+    [horned, horned, hoofed, hoofed],
+  ]
+  bodies = each(crowds)
+  var tally = Map<Ending, Int>()
+  for seed in 0..200 {
+    for answer in Vote.all {
+      if checked_verdict(drawn_rules(seed), bodies, answer) is :flawed(ending, _) {
+        tally.get_or_insert(ending, 0) += 1
+      }
     }
-
-    expect ending_of(rules, census, limit) == ending and ending != :agreed(answer)
   }
+
+  expect tally.size == 4 and tally.all((_, count) => count >= 10)
 }
