@@ -2,6 +2,7 @@ import test_tabs { becomes_true, css, wait }
 import ./clerk
 import ./helpers { choose, open_paused, report, try_every_crowd }
 import ./rules { Role, Rule }
+import ./slow_model { drawn_rules }
 
 with test_tabs
 
@@ -61,6 +62,30 @@ test "a failure that chance would rarely show is replayed in the square" {
   try_every_crowd(tab)
   tab.click("2 horned and 10 plain: can agree wrongly")
   expect becomes_true(5s, () => tab.is_visible("Agreed, but wrong."))
+}
+
+// Left to chance, these drawn rules seldom end this way, let alone in so few meetings.
+table Mishap | seed: Int | seat: Str            | meetings: Int | mood: Str {
+  wrong      | 8691      | "can agree wrongly"  | 8             | "Agreed, but wrong."
+  stalled    | 3887      | "can stall"          | 10            | "Stalled."
+  restless   | 2632      | "can waver for ever" | 4             | "Restless."
+}
+
+test "a seat's replay comes to the ending that the seat names, at its last meeting" {
+  set_time_limit(3m)
+  mishap = each(Mishap.all)
+  tab = open_paused(:majority, drawn_rules(mishap.seed))
+  tab.click("10×")
+  try_every_crowd(tab)
+  tab.click("4 horned and 2 hoofed: {mishap.seat}")
+  tab.click("Pause")
+  for held in 1..=mishap.meetings {
+    expect tab.is_visible("Debating.")
+    tab.click("One meeting")
+    expect becomes_true(5s, () => tab.is_visible(held.with_noun("meeting", "meetings")))
+  }
+
+  expect tab.is_visible(mishap.mood)
 }
 
 test "a trial that's interrupted gives no verdict, and passes nothing" {
