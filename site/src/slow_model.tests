@@ -82,7 +82,10 @@ const changes: List<Change> = [:keep, :keep, :grow, :shed]
 fn drawn_role(edit rng: random.Rng) -> Role {
   var role = Role {}
   for limb in Limb.all {
-    role.set(limb, Clause { need: needs[rng.below(needs.size)], change: changes[rng.below(changes.size)] })
+    role.set(limb, Clause {
+      need: needs[rng.below(needs.size)],
+      change: changes[rng.below(changes.size)],
+    })
   }
 
   role
