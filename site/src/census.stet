@@ -46,6 +46,8 @@ pub fn Census.is_unanimous(self, vote: Vote) -> Bool {
 
 // Nobody can meet themselves, so two of the same body need two creatures.
 pub fn Census.can_meet(self, pair: Pair) -> Bool {
+  claim result == every body: Body { @count(body) >= copies(pair, body) }
+
   if pair.first == pair.second { return @count(pair.first) >= 2 }
   @count(pair.first) >= 1 and @count(pair.second) >= 1
 }
@@ -74,4 +76,16 @@ pub fn Census.after(self, rules: [Rule], pair: Pair) -> Census {
 
 pub spec fn copies(pair: Pair, body: Body) -> Int {
   Int(pair.first == body) + Int(pair.second == body)
+}
+
+pub proof fn same_counts(one: Census, other: Census) {
+  require every body: Body { one.count(body) == other.count(body) }
+  claim one == other
+
+  prove every number in 0..body_types { one.counts[number] == other.counts[number] } by {
+    prove Body.numbered(number).number() == number
+    prove one.count(Body.numbered(number)) == other.count(Body.numbered(number))
+  }
+
+  prove one.counts == other.counts
 }

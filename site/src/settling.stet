@@ -38,6 +38,22 @@ pub spec fn always_settles(rules: [Rule], start: Census, answer: Vote) -> Bool {
   }
 }
 
+pub proof fn still_settles(rules: [Rule], census: Census, answer: Vote, pair: Pair) {
+  require rules.size <= Size.max_items()
+  claim if always_settles(rules, census, answer) {
+    always_settles(rules, census.after(rules, pair), answer)
+  }
+
+  if not always_settles(rules, census, answer) { return }
+  prove every run: Run {
+    can_settle(rules, played(rules, census.after(rules, pair), run.meetings), answer)
+  } by {
+    longer = Run { meetings: [pair] + run.meetings }
+    prove longer.meetings[1..] == run.meetings
+    prove can_settle(rules, played(rules, census, longer.meetings), answer)
+  }
+}
+
 // Checks a claimed distance from each census to a settled one. Whatever found the distances needn't
 // be trusted, since `downhill_settles` proves that this check is enough.
 pub fn leads_downhill(futures: Futures, distances: [Size], answer: Vote) -> Bool {

@@ -1,9 +1,10 @@
 // One crowd's time in the square, with a record of what has happened to it.
 import ./body { Body, Pair }
-import ./census { Census, Vote }
+import ./census { Census, Vote, same_counts }
 import ./crowd { Couple, Crowd }
 import ./motions { Motion, Turnout }
 import ./rules { Rule, first_match, outcome }
+import ./settling { always_settles }
 
 // A restless crowd goes on changing for ever, so only this many changes are remembered.
 pub const longest_record = 240
@@ -26,6 +27,12 @@ pub type Sitting {
   claim @crowd.bodies.size == @turnout.size()
   // The crowd began with the bodies of the turnout that it's judged against.
   claim @crowd.at_start == @motion.bodies(@turnout)
+  // If the rules pass for this turnout, no meetings in the square can put its answer out of reach.
+  claim if always_settles(@rules, Census.of(@crowd.at_start), @motion.answer(@turnout)) {
+    always_settles(@rules, @crowd.census(), @motion.answer(@turnout))
+  }
+  // The chart ends with the crowd as it is now.
+  claim 1 <= @record.size <= longest_record and @record[@record.size - 1].census == @crowd.census()
 
 pub fn Sitting.new(motion: Motion, turnout: Turnout, rules: [Rule]) -> Sitting {
   claim result.motion == motion and result.turnout == turnout and result.rules == rules
@@ -70,7 +77,10 @@ pub fn Sitting.meet(edit self, couple: Couple) {
   claim @meetings == old @meetings + 1
 
   before = @crowd.pair(couple.first, couple.second)
+  spec counted = @crowd.census()
   @crowd.meet(@rules, couple.first, couple.second)
+  proof same_counts(@crowd.census(), counted.after(@rules, before))
+  proof settling.still_settles(@rules, counted, @motion.answer(@turnout), before)
   @previous[couple.first] = before.first
   @previous[couple.second] = before.second
   @meetings += 1
