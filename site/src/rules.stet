@@ -133,6 +133,9 @@ fn Rule.apply(self, pair: Pair) -> Pair {
   proved require @matches(pair)
   claim (plays(@first, pair.first, result.first) and plays(@second, pair.second, result.second))
     or (plays(@second, pair.first, result.first) and plays(@first, pair.second, result.second))
+  claim if @first.fits(pair.first) and @second.fits(pair.second) {
+    plays(@first, pair.first, result.first) and plays(@second, pair.second, result.second)
+  }
 
   if @fits_in_order(pair) {
     Pair { first: @first.reshape(pair.first), second: @second.reshape(pair.second) }
@@ -172,6 +175,9 @@ pub fn outcome(rules: [Rule], pair: Pair) -> Pair {
 
 // Whether any two bodies at all would get as far as this rule.
 pub fn can_apply(rules: [Rule], at: Size) -> Bool {
+  claim result == any pair: Pair { first_match(rules, pair) == at }
+
   bodies = List.filled_by(body_types, number => Body.numbered(number))
+  prove every body: Body { bodies[body.number()] == body }
   bodies.any(first => bodies.any(second => first_match(rules, Pair { first, second }) == at))
 }
