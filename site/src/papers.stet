@@ -24,6 +24,15 @@ pub fn Papers.articles(self) -> List<Article> {
 
 pub fn Papers.record_pass(edit self, trial: Trial) {
   require trial.has_passed()
+  spec best_before = old (@fewest_rules.get(trial.motion) else trial.rules.size)
+  claim @fewest_rules.get(trial.motion) == min(best_before, trial.rules.size)
+
+  // A pass stamps no other motion, and costs the player none of their rules.
+  claim every other: Motion {
+    other == trial.motion or @fewest_rules.get(other) == (old @fewest_rules).get(other)
+  }
+
+  claim identical(@etiquettes, old @etiquettes) and @motion == old @motion
 
   edit fewest = @fewest_rules.get_or_insert(trial.motion, trial.rules.size)
   fewest = min(fewest, trial.rules.size)

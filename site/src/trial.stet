@@ -80,5 +80,13 @@ pub fn Trial.flaws(self) -> List<Finding> {
 }
 
 pub fn Trial.verdict_on(self, turnout: Turnout) -> Verdict? {
+  claim (result is none) == every finding in @findings { finding.turnout != turnout }
+  claim if result is some(verdict) {
+    any finding in @findings { finding.turnout == turnout and finding.verdict == verdict }
+  }
+
+  // No seat gets a tick for a crowd that can go wrong, even in a trial that doesn't pass.
+  claim if result is some(:sound) { gets_right(@rules, @motion, turnout) }
+
   @findings.first_where(finding => finding.turnout == turnout)?.verdict
 }
