@@ -7,6 +7,10 @@ import ./workbench
 
 pub var hearing: Trial? = none
 
+tested claim if @hearing is some(trial) {
+  trial.motion == workbench.motion and trial.rules == workbench.etiquette
+}
+
 // A verdict is only about the rules that were tried.
 task follow_workbench {
   restart on workbench.motion, workbench.etiquette

@@ -1,4 +1,4 @@
-import test_tabs { becomes_true, css, wait }
+import test_tabs { becomes_true, css, open_tab, wait }
 import ./clerk
 import ./helpers { choose, open_paused, report, try_every_crowd }
 import ./rules { Role, Rule }
@@ -99,6 +99,21 @@ test "a trial that's interrupted gives no verdict, and passes nothing" {
   expect tab.count(css(".seat[data-outcome=untried]")) == 88 and tab.count(css(".passed")) == 0
 }
 
+test "an edit in another tab stops this tab's trial, and starts its crowd over" {
+  set_time_limit(2m)
+  tab = open_paused(:rumor, clerk.solution(:rumor))
+  other = open_tab("/")
+  other.set_frame_rate(5)
+  tab.click("Skip 100 meetings")
+  tab.click("Try every crowd")
+  wait(100ms)
+  expect report(tab) == ["In session…"] and tab.is_visible("100 meetings")
+  other.click("Delete rule 1")
+  wait(3s)
+  expect tab.count(css(".seat[data-outcome=untried]")) == 88 and tab.is_visible("0 meetings")
+  expect tab.count(css(".passed")) == 0 and other.count(css(".passed")) == 0
+}
+
 test "an etiquette with too many futures gets no verdict" {
   set_time_limit(5m)
 
@@ -114,4 +129,6 @@ test "an etiquette with too many futures gets no verdict" {
   try_every_crowd(tab)
   expect report(tab)[0] == "No verdict" and tab.count(css(".passed")) == 0
   expect tab.count(css("button.seat[data-outcome=tangled]")) == 1
+  tried = tab.count(css("button.seat[data-outcome=right]")) + 1
+  expect report(tab)[1].starts_with("Crowd {tried} of 88 has too many futures")
 }

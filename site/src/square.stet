@@ -21,6 +21,10 @@ pub var pace = 1
 // The creature that the player is about to introduce to another.
 pub var picked: Size? = none
 
+// The crowd lives by the rules that are on the workbench, and each creature has one walker.
+tested claim @sitting.motion == workbench.motion and @sitting.rules == workbench.etiquette
+tested claim @plaza.walkers.size == @sitting.crowd.bodies.size
+
 // A crowd that had lived under two etiquettes would say nothing about either, so it starts over.
 task follow_workbench {
   restart on workbench.motion, workbench.etiquette
