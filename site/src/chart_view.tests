@@ -49,3 +49,19 @@ test "a crowd that can't stop is called restless, and its chart runs on" {
   expect mood(tab) == "Restless."
   expect tab.texts(css(".axis span")) == ["meeting 0", "pale bands are winged", "100"]
 }
+
+test "the chart calls an ending only if it can look through all of the crowd's futures" {
+  set_time_limit(2m)
+
+  // No wing ever grows, while each creature goes through four bodies. Three creatures can share out
+  // four bodies in 20 ways and four in 35, so these crowds have nearly 400 censuses and nearly 700.
+  tab = open_paused(:seconder, [
+    Rule(Role(lacks: [:tail], grows: [:tail]), Role()),
+    Rule(Role(lacks: [:hoof], grows: [:hoof], sheds: [:tail]), Role()),
+  ])
+  for _ in 0..3 { tab.click("Fewer plain") }
+  expect tab.texts(css(".legend li")) == ["3 horned", "3 plain"]
+  expect mood(tab) == "Agreed, but wrong."
+  tab.click("More plain")
+  expect mood(tab) == "Debating."
+}

@@ -99,6 +99,15 @@ test "a trial that's interrupted gives no verdict, and passes nothing" {
   expect tab.count(css(".seat[data-outcome=untried]")) == 88 and tab.count(css(".passed")) == 0
 }
 
+test "a verdict doesn't follow the same rules to another motion" {
+  set_time_limit(2m)
+  tab = open_paused(:odd, [])
+  try_every_crowd(tab)
+  expect report(tab)[0] == "Not passed"
+  choose(tab, :veto)
+  expect tab.count(css(".seat[data-outcome=untried]")) == 88
+}
+
 test "an edit in another tab stops this tab's trial, and starts its crowd over" {
   set_time_limit(2m)
   tab = open_paused(:rumor, clerk.solution(:rumor))

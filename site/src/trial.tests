@@ -26,3 +26,6 @@ test "an etiquette for The Division fails The Majority on the ties alone" {
 test "a trial hasn't passed until its last crowd is tried" {
   expect not Trial(:rumor, clerk.solution(:rumor)).with_next_crowd().has_passed()
 }
+
+// README.md gives this limit, and judge.tests checks that the judge keeps to the one it's given.
+expect census_limit == 20_000
