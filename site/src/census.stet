@@ -78,14 +78,12 @@ pub spec fn copies(pair: Pair, body: Body) -> Int {
   Int(pair.first == body) + Int(pair.second == body)
 }
 
+// There's nothing to a census but its counts.
 pub proof fn same_counts(one: Census, other: Census) {
   require every body: Body { one.count(body) == other.count(body) }
   claim one == other
 
   prove every number in 0..body_types { one.counts[number] == other.counts[number] } by {
     prove Body.numbered(number).number() == number
-    prove one.count(Body.numbered(number)) == other.count(Body.numbered(number))
   }
-
-  prove one.counts == other.counts
 }

@@ -142,6 +142,7 @@ pub fn Motion.turnouts(self) -> List<Turnout> {
     }
   }
 
+  // Six of the 88 are ties, which leaves 82 for The Division.
   prove turnouts.size == 88 and turnouts.count(it => it.horned == it.others) == 6
   prove turnouts.count(it => not @excuses(it))
     == turnouts.size
@@ -150,6 +151,7 @@ pub fn Motion.turnouts(self) -> List<Turnout> {
 }
 
 // The list has the crowds that are smaller than `size`, and those of that size with fewer horns.
+// There are n + 1 crowds of size n, of which one is a tie if n is even.
 spec fn has_all_before(turnouts: [Turnout], size: Int, horns: Int) -> Bool {
   2 * turnouts.size == size * (size + 1) - 6 + 2 * horns
     and turnouts.count(it => it.horned == it.others)

@@ -38,6 +38,7 @@ pub spec fn always_settles(rules: [Rule], start: Census, answer: Vote) -> Bool {
   }
 }
 
+// Whatever can happen after one meeting could have happened from the start.
 pub proof fn still_settles(rules: [Rule], census: Census, answer: Vote, pair: Pair) {
   require rules.size <= Size.max_items()
   claim if always_settles(rules, census, answer) {
@@ -49,7 +50,6 @@ pub proof fn still_settles(rules: [Rule], census: Census, answer: Vote, pair: Pa
     can_settle(rules, played(rules, census.after(rules, pair), run.meetings), answer)
   } by {
     longer = Run { meetings: [pair] + run.meetings }
-    prove longer.meetings[1..] == run.meetings
     prove can_settle(rules, played(rules, census, longer.meetings), answer)
   }
 }
