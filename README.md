@@ -26,30 +26,53 @@ It's written in Stet, whose pages are experimental. It has been tried only in Ch
 These are **proved**, for any rules that a player could write:
 
 - A meeting changes only its two participants, and the number of creatures never changes
-  (`crowd.stet`).
-- A meeting uses the first rule that fits the two bodies, either way round. If none fits, nothing
-  changes (`rules.stet`).
-- An etiquette passes only when each crowd on the trial's list has been tried. For each one,
-  whatever meetings have happened, some further meetings bring everyone to the answer for its
-  starting counts, and no meeting can then change a vote (`trial.stet`, `settling.stet`). The search
-  for those meetings isn't proved. Its result is checked on every call, and it's that check which is
-  proved to be enough.
-- The judge, which keeps only counts, gets the same counts from a meeting as the square does.
-- No meeting changes the right answer. For The Majority, it's aye exactly when more of the starting
-  bodies have a horn than a hoof.
+  (`crowd.stet`, `sitting.stet`).
+- The two become what the first rule that fits their bodies, either way round, makes of them. If
+  none fits, nothing changes (`rules.stet`, `sitting.stet`).
+- Each of the twelve motions' right answers is its condition, counted on the bodies that came. The
+  crowd in the square began with the bodies that it's judged by, and no meeting changes its right
+  answer (`motions.stet`, `sitting.stet`).
+- An etiquette passes only when each crowd of 2 to 12 has been tried, and each counts once. That's
+  88, or 82 for The Division, which leaves out the ties (`motions.stet`, `trial.stet`).
+- If a crowd is judged to end right, as all must for a pass, then whatever meetings have happened,
+  some further meetings bring everyone to the answer for its starting counts, and no meeting can
+  then change a vote (`trial.stet`, `settling.stet`).
+- The judge, which keeps only counts, gets the same counts from a meeting as the square does. So if
+  it says that a crowd ends right, no meetings in the square can put that out of reach
+  (`crowd.stet`, `sitting.stet`).
+- Recording a pass keeps the motion's shortest one, and changes no other motion's and no rules
+  (`papers.stet`).
+- A rule counts as never applying exactly when no two bodies would get to use it (`rules.stet`).
+
+**Where the proofs stop.** They're about calls that return, so they don't rule out a panic or a
+hang. They don't cover the page's vars, views or painting, or the plaza, which picks who meets. They
+show that a pass is deserved, but not that a failure is: a judge that failed everything would keep
+them all.
+
+These are **checked at run time**, on every call:
+
+- The search for the meetings that settle a crowd isn't proved. Its result is checked, and it's that
+  check which is proved to be enough.
+- Only a trial that has passed is recorded as a pass.
+- A meeting in the square is between two different creatures of the crowd.
 
 These are **only tested**:
 
-- The right answers to the other eleven motions.
-- That the trial's list has every crowd of 2 to 12, and that a pass reports how many were tried.
-  That's 88, or 82 for The Division, which leaves out the ties.
-- That a crowd which is failed really can go wrong, and that its replay gets there. The judge is
-  compared with a slow model, on crowds of three.
-- Whether an ending is called agreed, stalled or restless.
+- That a crowd which is failed really can go wrong, whether its ending is called agreed, stalled or
+  restless, and when a crowd is too tangled. The judge is compared with a slow model, on drawn rules
+  and crowds of two to four. The two share only the proved result of one meeting (`judge.tests`,
+  `slow_model.tests`).
+- That a failure's replay comes to the ending that its seat names. Drawn rules are followed through
+  the casting and the plaza, with pauses, steps and skips, in crowds of 2 to 12 that have at most
+  300 censuses. The slow model names the ending for up to five creatures, and the judge's own code
+  for more (`replay.tests`). Four replays are also followed on the page.
+- That each motion's words mean its condition, by answers worked out by hand for crowds of 12.
 - That the clerk's rules pass each motion.
 - That chance brings every pair together in the square, which is what turns "can always settle"
   into "does settle in the end".
-- What the page draws, says and saves.
+- That the trial and the square always use the open motion and its present rules. Every page test
+  checks this after each event.
+- What the page draws, says and saves, including that a pass prints the number of crowds tried.
 
 ## What was decided where the brief is silent
 
@@ -63,7 +86,7 @@ These are **only tested**:
 
 ## The code
 
-It's all in `site/src`, with each file's tests beside it.
+It's all in `site/src`, with each file's tests beside it. `replay.tests` spans several.
 
 | Part | Files |
 |-|-|
