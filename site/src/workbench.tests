@@ -1,5 +1,5 @@
 import json
-import test_tabs { BrowserTab }
+import test_tabs { BrowserTab, css }
 import ./clerk
 import ./helpers { open_with, sentences }
 import ./wording
@@ -19,4 +19,44 @@ test "a tab that slept through another's work doesn't write over it" {
   tab.click("Add a rule")
   tab.reload()
   expect sentences(tab) == clerk.solution(:threes).map(wording.rule_sentence)
+}
+
+type Edit = add | delete | press_limb | reorder | ask_clerk | undo | redo
+
+fn make(tab: BrowserTab, chosen: Edit) {
+  match chosen {
+    :add => tab.click("Add a rule")
+    :delete => tab.click("Delete rule 1")
+    :press_limb => tab.click("Rule 1, first: may have a wing")
+    :reorder => {
+      tab.focus(css(".editor li:first-child > button"))
+      for key in ["space", "down", "space"] { tab.press(key) }
+    }
+    :ask_clerk => {
+      tab.click(css("summary"))
+      tab.click("Replace my rules with the clerk's")
+    }
+    :undo => tab.click("Undo")
+    :redo => tab.click("Redo")
+  }
+}
+
+// Every kind of edit would change this tab's rules.
+fn open_mid_edit() -> BrowserTab {
+  tab = open_with(:threes, clerk.solution(:veto))
+  for chosen in [Edit.add, :add, :undo] { make(tab, chosen) }
+
+  tab
+}
+
+test "no edit replaces rules that the player hasn't seen, and the tab shows them instead" {
+  set_time_limit(2m)
+  tab = open_mid_edit()
+  newer = clerk.solution(:quorum)
+  save_unheard(tab, newer)
+  make(tab, each(Edit.all))
+  expect sentences(tab) == newer.map(wording.rule_sentence)
+  expect tab.is_disabled("Undo") and tab.is_disabled("Redo")
+  tab.reload()
+  expect sentences(tab) == newer.map(wording.rule_sentence)
 }
