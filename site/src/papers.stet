@@ -18,8 +18,25 @@ pub data Papers {
 pub Article is Json
 pub Papers is Json
 
-pub fn Papers.articles(self) -> List<Article> {
-  @etiquettes.get(@motion) else as_articles(clerk.draft(@motion))
+pub fn Papers.articles(self, motion: Motion) -> List<Article> {
+  @etiquettes.get(motion) else as_articles(clerk.draft(motion))
+}
+
+// Replaces the rules that the player has `seen`. Returns false if those aren't the ones here.
+pub fn Papers.amend(edit self, motion: Motion, seen: [Article], revised: [Article]) -> Bool {
+  claim result == (old @articles(motion) == seen)
+  claim if result { @articles(motion) == revised } else { identical(self, old self) }
+
+  // An edit costs the player no other motion's rules, and no pass.
+  claim every other: Motion {
+    other == motion or @etiquettes.get(other) == (old @etiquettes).get(other)
+  }
+
+  claim identical(@fewest_rules, old @fewest_rules) and @motion == old @motion
+
+  if @articles(motion) != seen { return false }
+  @etiquettes[motion] = revised
+  true
 }
 
 pub fn Papers.record_pass(edit self, trial: Trial) {

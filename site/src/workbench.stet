@@ -13,7 +13,7 @@ var history = undo.History<List<Article>>.new()
 live saved = storage.slot("parliament-of-limbs", Papers {}, on.outside_change: @history.clear())
 
 pub live motion = @saved.value.motion
-pub live articles = @saved.value.articles()
+pub live articles = @saved.value.articles(@motion)
 pub live etiquette = @articles.map(article => article.rule)
 pub live fewest_rules = @saved.value.fewest_rules
 pub live next_motion = @saved.value.next_motion()
@@ -62,7 +62,8 @@ fn revise(make_change: fn(edit List<Article>)) {
   save(revised)
 }
 
+// A tab that was frozen may have missed another's edits. It then catches up, and saves nothing.
 fn save(revised: List<Article>) {
-  edited = @motion
-  @saved.change(it => it.etiquettes[edited] = revised)
+  (edited, seen) = (@motion, copy @articles)
+  if not @saved.change(it => it.amend(edited, seen, revised)) { @history.clear() }
 }
