@@ -1,7 +1,7 @@
 import json
 import test_tabs { BrowserTab, css }
 import ./clerk
-import ./helpers { open_with, sentences }
+import ./helpers { choose, open_with, sentences }
 import ./wording
 
 with test_tabs
@@ -59,4 +59,15 @@ test "no edit replaces rules that the player hasn't seen, and the tab shows them
   expect tab.is_disabled("Undo") and tab.is_disabled("Redo")
   tab.reload()
   expect sentences(tab) == newer.map(wording.rule_sentence)
+}
+
+test "rules that the clerk's replaced come back with Undo, after a look at another motion" {
+  own = clerk.solution(:veto)
+  tab = open_with(:threes, own)
+  make(tab, :ask_clerk)
+  choose(tab, :rumor)
+  choose(tab, :threes)
+  expect tab.is_enabled("Undo")
+  tab.click("Undo")
+  expect sentences(tab) == own.map(wording.rule_sentence)
 }
