@@ -71,3 +71,35 @@ test "rules that the clerk's replaced come back with Undo, after a look at anoth
   tab.click("Undo")
   expect sentences(tab) == own.map(wording.rule_sentence)
 }
+
+// Things that change the saved papers, and leave this motion's rules alone.
+type Errand = edit_another_motion | other_tab_looks_around | other_tab_edits | other_tab_passes
+
+fn in_other_tab(tab: BrowserTab, make_change: fn(edit Papers)) {
+  text = tab.stored(:local, "parliament-of-limbs") else panic("this tab has saved")
+  var theirs = json.decode<Papers>(text)
+  make_change(edit theirs)
+  tab.store(:local, "parliament-of-limbs", json.encode(theirs))
+}
+
+test "Undo and Redo keep all their steps through anything that leaves their rules alone" {
+  set_time_limit(2m)
+  tab = open_mid_edit()
+  match each(Errand.all) {
+    :edit_another_motion => {
+      choose(tab, :rumor)
+      make(tab, :delete)
+    }
+    :other_tab_looks_around => in_other_tab(tab, it => it.motion = :odd)
+    :other_tab_edits => in_other_tab(tab, it => it.etiquettes[:rumor] = [])
+    :other_tab_passes => in_other_tab(tab, it => it.fewest_rules[:rumor] = 1)
+  }
+
+  choose(tab, :threes)
+  expect tab.is_enabled("Undo") and tab.is_enabled("Redo")
+  tab.click("Redo")
+  expect sentences(tab).size == 4
+  for _ in 0..2 { tab.click("Undo") }
+  expect sentences(tab) == clerk.solution(:veto).map(wording.rule_sentence)
+  expect tab.is_disabled("Undo")
+}
