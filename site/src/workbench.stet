@@ -7,10 +7,19 @@ import ./papers { Article, Papers, as_articles, unused_id }
 import ./rules { Rule }
 import ./trial { Trial }
 
-var history = undo.History<List<Article>>.new()
+type History = undo.History<List<Article>>
+
+// This tab's edits to one motion's rules, and the rules that they led to.
+data Edits { history: History, latest: List<Article> }
+
+var edits = Map<Motion, Edits>()
+live saved = storage.slot("parliament-of-limbs", Papers {})
 
 // Undoing past another tab's edit would erase it.
-live saved = storage.slot("parliament-of-limbs", Papers {}, on.outside_change: @history.clear())
+live history = match @edits.get(@motion) {
+  some(own) if own.latest == @articles => own.history
+  else => History.new()
+}
 
 pub live motion = @saved.value.motion
 pub live articles = @saved.value.articles(@motion)
@@ -22,7 +31,6 @@ pub live can_redo = @history.can_redo()
 
 pub fn open(chosen: Motion) {
   if chosen == @motion { return }
-  @history.clear()
   @saved.change(it => it.motion = chosen)
 }
 
@@ -46,24 +54,19 @@ pub fn move_rule(move: sortable.Move<Size>) {
   revise(it => move.apply(edit it, article => article.id))
 }
 
-pub fn undo_edit() {
-  var revised = copy @articles
-  if @history.undo(edit revised) { save(revised) }
-}
+pub fn undo_edit() { take_step((steps, revised) => _ = steps.undo(edit revised)) }
 
-pub fn redo_edit() {
-  var revised = copy @articles
-  if @history.redo(edit revised) { save(revised) }
-}
+pub fn redo_edit() { take_step((steps, revised) => _ = steps.redo(edit revised)) }
 
 fn revise(make_change: fn(edit List<Article>)) {
-  var revised = copy @articles
-  @history.change(edit revised, make_change)
-  save(revised)
+  take_step((steps, revised) => steps.change(edit revised, make_change))
 }
 
 // A tab that was frozen may have missed another's edits. It then catches up, and saves nothing.
-fn save(revised: List<Article>) {
+fn take_step(step: fn(edit History, edit List<Article>)) {
   (edited, seen) = (@motion, copy @articles)
-  if not @saved.change(it => it.amend(edited, seen, revised)) { @history.clear() }
+  var own = Edits { history: @history, latest: seen }
+  step(edit own.history, edit own.latest)
+  if own.latest == seen { return }
+  if @saved.change(it => it.amend(edited, seen, own.latest)) { @edits[edited] = own }
 }
