@@ -1,4 +1,4 @@
-// Follows a failure from the judge's route, through the casting and the plaza, into a sitting.
+// Follows a verdict from the judge, through the casting and the plaza, into a sitting.
 import random
 import ./body { Pair }
 import ./census { Census }
@@ -6,7 +6,7 @@ import ./crowd { Couple }
 import ./judge { Ending, ending_of, judge }
 import ./motions { Motion, Turnout }
 import ./plaza { Plaza }
-import ./rules { Rule }
+import ./rules { Role, Rule }
 import ./sitting { Sitting }
 import ./slow_model { Model, drawn_rules }
 
@@ -99,4 +99,27 @@ test "every kind of ending is replayed over several meetings, in small crowds an
   }
 
   expect longest.size == 4 and longest.all((_, meetings) => meetings >= 3)
+}
+
+test "a crowd that's judged to end right does so, even if one creature must have several turns" {
+  set_time_limit(2m)
+
+  // The horned one hands out tails, and takes wing once it has collected three in a row. Any two of
+  // the others who meet lose theirs.
+  gives_tail = Role(has: [:tail], sheds: [:tail])
+  rules = [
+    Rule(Role(has: [:wing]), Role(grows: [:wing])),
+    Rule(Role(has: [:horn, :hoof], grows: [:wing]), gives_tail),
+    Rule(Role(has: [:horn, :tail], grows: [:hoof]), gives_tail),
+    Rule(Role(has: [:horn], grows: [:tail]), gives_tail),
+    Rule(Role(has: [:horn], sheds: [:hoof, :tail]), Role(grows: [:tail])),
+    Rule(Role(sheds: [:tail]), Role(sheds: [:tail])),
+  ]
+  var sitting = Sitting(:rumor, Turnout { horned: 1, others: 4 }, rules), plaza = Plaza(5, [], 1)
+  expect judge(rules, sitting.crowd.census(), :aye, limit) == :sound
+  while sitting.meetings < 30_000 and sitting.crowd.bodies.any(body => not body.wing) {
+    for couple in plaza.advance(0.04, true) { sitting.meet(couple) }
+  }
+
+  expect sitting.crowd.census().winged() == 5
 }
