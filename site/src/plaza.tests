@@ -20,6 +20,15 @@ test "every couple meets, in both orders and about equally often" {
   expect tally.all((_, count) => mean / 2 < count < mean * 2)
 }
 
+// A pass only promises that some run of meetings settles a crowd, so chance mustn't leave one out.
+test "a long skip has every run of three meetings" {
+  size = each(2, 3, 4, 5)
+  run_count = (size * (size - 1)).pow(3)
+  var plaza = Plaza(size, [], 7)
+  runs = plaza.skip(60 * run_count).chunks(3).map(three => (three[0], three[1], three[2]))
+  expect Set.of(runs).size == run_count
+}
+
 test "during a pause, only the meetings that were asked for take place" {
   var plaza = Plaza(6, [], 1)
   _ = run(edit plaza, 3, true)

@@ -23,10 +23,9 @@ fn parts_of(creature: Size, couples: [Couple]) -> List<Couple> {
   couples.filter(it => it.first == creature or it.second == creature)
 }
 
-// The meetings that a plaza holds until it has had time for its agenda, under a fidgeting player.
-fn staged(size: Size, agenda: [Couple], seed: Int) -> List<Couple> {
-  var plaza = Plaza(size, agenda, seed), rng = random.new(seed)
-  var held = List<Couple>(), is_mingling = true
+// The meetings that a plaza holds until it has had time for an agenda, under a fidgeting player.
+fn staged(take plaza: Plaza, agenda: [Couple], seed: Int) -> List<Couple> {
+  var rng = random.new(seed), held = List<Couple>(), is_mingling = true
   for _ in 0..2000 {
     if plaza.everyone().all(it => parts_of(it, held).size >= parts_of(it, agenda).size) {
       return held
@@ -65,7 +64,7 @@ fn replay(motion: Motion, turnout: Turnout, rules: [Rule], seed: Int) -> (Ending
   }
 
   // Couples walk at the same time, so only each creature's own meetings have to keep their order.
-  held = staged(turnout.size(), agenda, seed)
+  held = staged(Plaza(turnout.size(), agenda, seed), agenda, seed)
   for creature in 0..turnout.size() {
     planned = parts_of(creature, agenda)
     expect parts_of(creature, held)[..planned.size] == planned
@@ -122,4 +121,21 @@ test "a crowd that's judged to end right does so, even if one creature must have
   }
 
   expect sitting.crowd.census().winged() == 5
+}
+
+type CrowdSize = Int where 2 <= it <= 24
+
+// plaza.tests checks that a skip's meetings are fair.
+test "who meets whom is the same as in a skip, however the crowd walks and waits" (
+  size: CrowdSize,
+  seed: u32,
+) {
+  set_time_limit(2m)
+  var skipping = Plaza(size, [], seed)
+  drawn = skipping.skip(30)
+  held = staged(Plaza(size, [], seed), drawn, seed)
+  for creature in 0..size {
+    planned = parts_of(creature, drawn)
+    expect parts_of(creature, held)[..planned.size] == planned
+  }
 }
