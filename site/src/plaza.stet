@@ -24,7 +24,9 @@ pub type Plaza {
   agenda: List<Couple>,
   // Meetings that the player asked for, which go ahead even during a pause.
   requests: List<Couple> = [],
-  rng: random.Rng,
+  // One decides who meets, and the other where they walk.
+  lots: random.Rng,
+  whims: random.Rng,
 }
 
 pub fn Point.distance_to(self, other: Point) -> F64 { (other.x - @x).hypot(other.y - @y) }
@@ -46,7 +48,7 @@ pub fn Plaza.new(size: Size, agenda: [Couple], seed: Int) -> Plaza {
     Walker { at, goal: at, faces_left: at.x > 0.0 }
   })
 
-  Plaza { walkers, agenda, rng: random.new(seed) }
+  Plaza { walkers, agenda, lots: random.new(seed), whims: random.new(~seed) }
 }
 
 pub fn Plaza.encounter_of(self, creature: Size) -> Encounter? {
@@ -100,29 +102,18 @@ pub fn Plaza.everyone(self) -> List<Size> {
   List.filled_by(@walkers.size, creature => Size(creature))
 }
 
+// Those who are busy are drawn too. Choosing among the free would rule out some runs of meetings,
+// and a crowd may need just those to settle.
 fn Plaza.any_couple(edit self) -> Couple {
-  @couple_among(@everyone()) else panic("a crowd has at least two")
-}
-
-fn Plaza.couple_among(edit self, creatures: [Size]) -> Couple? {
-  if creatures.size < 2 { return none }
-  chosen = @rng.sample(creatures, 2)
+  chosen = @lots.sample(@everyone(), 2)
   Couple { first: chosen[0], second: chosen[1] }
 }
 
 fn Plaza.is_free(self, creature: Size) -> Bool { @encounter_of(creature) is none }
 
 fn Plaza.begin_next(edit self) {
-  if @agenda.first() is some(couple) {
-    if @try_to_begin(couple) { _ = @agenda.remove(0) }
-    return
-  }
-
-  free = @everyone().filter(creature => @is_free(creature))
-
-  // Without a third to choose from, the two who have just parted would only meet again.
-  if free.size < min(3, @walkers.size) { return }
-  if @couple_among(free) is some(couple) { _ = @try_to_begin(couple) }
+  if @agenda.is_empty() { @agenda.push(@any_couple()) }
+  if @try_to_begin(@agenda[0]) { _ = @agenda.remove(0) }
 }
 
 fn Plaza.try_to_begin(edit self, couple: Couple) -> Bool {
@@ -144,7 +135,7 @@ fn Plaza.clear_spot(edit self, near: Point) -> Point {
   spots.max_by(spot => @walkers.map(it => it.goal.distance_to(spot)).min() else 0.0) else near
 }
 
-fn Plaza.any_spot(edit self) -> Point { polar(0.9 * @rng.float().sqrt(), tau * @rng.float()) }
+fn Plaza.any_spot(edit self) -> Point { polar(0.9 * @whims.float().sqrt(), tau * @whims.float()) }
 
 fn Plaza.walk(edit self, creature: Size, seconds: F64) {
   var walker = @walkers[creature]
