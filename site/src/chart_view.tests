@@ -1,7 +1,8 @@
-import test_tabs { BrowserTab, css, wait }
+import test_tabs { BrowserTab, becomes_true, css, wait }
 import ./clerk
 import ./helpers { color_at, open_paused }
 import ./rules { Role, Rule }
+import ./slow_model { drawn_rules }
 
 with test_tabs
 
@@ -64,4 +65,13 @@ test "the chart calls an ending only if it can look through all of the crowd's f
   expect mood(tab) == "Agreed, but wrong."
   tab.click("More plain")
   expect mood(tab) == "Debating."
+}
+
+test "a restless crowd with hundreds of futures is called restless" {
+  set_time_limit(2m)
+
+  // This crowd starts with 6,876 censuses ahead of it, and goes on wandering among 914.
+  tab = open_paused(:majority, drawn_rules(912))
+  skip_to_the_end(tab)
+  expect becomes_true(2s, () => mood(tab) == "Restless.")
 }
