@@ -1,6 +1,6 @@
 import test_tabs { BrowserTab, becomes_true, css, wait }
 import ./clerk
-import ./helpers { color_at, open_paused }
+import ./helpers { color_at, open_paused, store_rules }
 import ./rules { Role, Rule }
 import ./slow_model { drawn_rules }
 
@@ -51,22 +51,6 @@ test "a crowd that can't stop is called restless, and its chart runs on" {
   expect tab.texts(css(".axis span")) == ["meeting 0", "pale bands are winged", "100"]
 }
 
-test "the chart calls an ending only if it can look through all of the crowd's futures" {
-  set_time_limit(2m)
-
-  // No wing ever grows, while each creature goes through four bodies. Three creatures can share out
-  // four bodies in 20 ways and four in 35, so these crowds have nearly 400 censuses and nearly 700.
-  tab = open_paused(:seconder, [
-    Rule(Role(lacks: [:tail], grows: [:tail]), Role()),
-    Rule(Role(lacks: [:hoof], grows: [:hoof], sheds: [:tail]), Role()),
-  ])
-  for _ in 0..3 { tab.click("Fewer plain") }
-  expect tab.texts(css(".legend li")) == ["3 horned", "3 plain"]
-  expect mood(tab) == "Agreed, but wrong."
-  tab.click("More plain")
-  expect mood(tab) == "Debating."
-}
-
 test "a restless crowd with hundreds of futures is called restless" {
   set_time_limit(2m)
 
@@ -74,4 +58,53 @@ test "a restless crowd with hundreds of futures is called restless" {
   tab = open_paused(:majority, drawn_rules(912))
   skip_to_the_end(tab)
   expect becomes_true(2s, () => mood(tab) == "Restless.")
+}
+
+// Each creature goes through four bodies, and keeps its horn and its wing. Three creatures can
+// share out four bodies in 20 ways, four in 35, six in 84, seven in 120 and eight in 165.
+const fidget: List<Rule> = [
+  Rule(Role(lacks: [:tail], grows: [:tail]), Role()),
+  Rule(Role(lacks: [:hoof], grows: [:hoof], sheds: [:tail]), Role()),
+]
+
+const all_rise = Rule(Role(lacks: [:wing], grows: [:wing]), Role())
+const horns_rise = Rule(Role(has: [:horn], lacks: [:wing], grows: [:wing]), Role())
+const horns_sit = Rule(Role(has: [:horn, :hoof, :tail, :wing], sheds: [:wing]), Role())
+
+test "the chart names each kind of ending in a crowd with thousands of futures, as its rules change" {
+  set_time_limit(3m)
+  tab = open_paused(:seconder, fidget)
+  expect becomes_true(2s, () => mood(tab) == "Agreed, but wrong.")
+
+  stories: List<(List<Rule>, Text)> = [
+    ([all_rise], "Agreed, and right."),
+    ([horns_rise], "Stalled."),
+    ([horns_rise, horns_sit], "Restless."),
+  ]
+  for (voting, heading) in stories {
+    store_rules(tab, :seconder, voting + fidget)
+    wait(1s)
+    expect mood(tab) == if heading == "Restless." { heading } else { "Debating." }
+    tab.click("Skip 100 meetings")
+    expect mood(tab) == heading
+  }
+}
+
+test "the chart follows as many futures as the trial does, and says so when there are more" {
+  set_time_limit(5m)
+  tab = open_paused(:seconder, fidget)
+
+  // These crowds have nearly 400 censuses, nearly 700 and nearly 19,800.
+  for _ in 0..3 { tab.click("Fewer plain") }
+  expect tab.texts(css(".legend li")) == ["3 horned", "3 plain"]
+  expect mood(tab) == "Agreed, but wrong."
+  tab.click("More plain")
+  expect becomes_true(2s, () => mood(tab) == "Agreed, but wrong.")
+  for _ in 0..4 { tab.click("More plain") }
+  for _ in 0..4 { tab.click("More horned") }
+  expect tab.texts(css(".legend li")) == ["7 horned", "8 plain"]
+  expect becomes_true(2s, () => mood(tab) == "Agreed, but wrong.")
+
+  tab.click("More horned")
+  expect becomes_true(2s, () => mood(tab) == "Hard to tell.")
 }

@@ -5,11 +5,21 @@ import ./motions { Motion }
 import ./papers { Papers, as_articles }
 import ./rules { Rule }
 
-// Opens the page as if these rules had been written on an earlier visit.
-pub fn open_with(motion: Motion, rules: [Rule]) -> BrowserTab {
+fn papers_with(motion: Motion, rules: [Rule]) -> Papers {
   var saved = Papers { motion }
   saved.etiquettes[motion] = as_articles(rules)
-  open_saved(saved)
+  saved
+}
+
+// Opens the page as if these rules had been written on an earlier visit.
+pub fn open_with(motion: Motion, rules: [Rule]) -> BrowserTab {
+  open_saved(papers_with(motion, rules))
+}
+
+// Saves these rules as another tab would. A tab that's frozen meanwhile doesn't hear of it.
+pub fn store_rules(tab: BrowserTab, motion: Motion, rules: [Rule], is_heard: Bool = true) {
+  text = json.encode(papers_with(motion, rules))
+  tab.store(:local, "parliament-of-limbs", text, is_heard: is_heard)
 }
 
 pub fn open_saved(saved: Papers) -> BrowserTab {

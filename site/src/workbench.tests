@@ -1,21 +1,14 @@
 import json
 import test_tabs { BrowserTab, css }
 import ./clerk
-import ./helpers { choose, open_with, sentences }
+import ./helpers { choose, open_with, sentences, store_rules }
 import ./wording
 
 with test_tabs
 
-// A tab that's frozen, or in the back/forward cache, doesn't hear what another tab saves.
-fn save_unheard(tab: BrowserTab, rules: [Rule]) {
-  var newer = Papers { motion: :threes }
-  newer.etiquettes[:threes] = as_articles(rules)
-  tab.store(:local, "parliament-of-limbs", json.encode(newer), is_heard: false)
-}
-
 test "a tab that slept through another's work doesn't write over it" {
   tab = open_with(:threes, [])
-  save_unheard(tab, clerk.solution(:threes))
+  store_rules(tab, :threes, clerk.solution(:threes), is_heard: false)
   tab.click("Add a rule")
   tab.reload()
   expect sentences(tab) == clerk.solution(:threes).map(wording.rule_sentence)
@@ -53,7 +46,7 @@ test "no edit replaces rules that the player hasn't seen, and the tab shows them
   set_time_limit(2m)
   tab = open_mid_edit()
   newer = clerk.solution(:quorum)
-  save_unheard(tab, newer)
+  store_rules(tab, :threes, newer, is_heard: false)
   make(tab, each(Edit.all))
   expect sentences(tab) == newer.map(wording.rule_sentence)
   expect tab.is_disabled("Undo") and tab.is_disabled("Redo")
