@@ -1,9 +1,8 @@
 // The chart of body types, and what it means for the vote.
 import browser
 import ./art
-import ./census { Vote }
 import ./chart { Block }
-import ./judge { Ending, ending_of }
+import ./outlook
 import ./portraits { Portrait }
 import ./square
 import ./wording
@@ -11,12 +10,7 @@ import ./wording
 const chart_width = 720.0
 const chart_height = 240.0
 
-// The crowd's futures are searched after every change, so the search has to fit in a frame.
-const census_limit = 400
-
 live census = square.sitting.crowd.census()
-live rules = square.sitting.rules
-live ending = ending_of(@rules, @census, census_limit)
 live last_meeting = chart.last_meeting_shown(square.sitting)
 live blocks = chart.blocks(square.sitting.record, @last_meeting)
 
@@ -26,11 +20,13 @@ table Mood | heading: Str         | detail: Str {
   wrong    | "Agreed, but wrong." | "No wing will come or go again."
   stalled  | "Stalled."           | "The vote is split for good."
   restless | "Restless."          | "They'll keep changing their minds."
+  tangled  | "Hard to tell."      | "There are too many futures to follow."
 }
 
-fn mood_of(ending: Ending?, answer: Vote) -> Mood {
-  match ending else return :debating {
-    :agreed(vote) => if vote == answer { :right } else { :wrong }
+fn present_mood() -> Mood {
+  if outlook.is_tangled { return :tangled }
+  match outlook.ending else return :debating {
+    :agreed(vote) => if vote == square.sitting.answer() { :right } else { :wrong }
     :stalled => :stalled
     :restless => :restless
   }
@@ -44,7 +40,7 @@ pub view Chart() {
     if document.element("canvas#chart").get_context("2d") is some(pen) { paint(pen, @blocks) }
   }
 
-  mood = mood_of(@ending, square.sitting.answer())
+  mood = present_mood()
 
   <section class="panel" id="body-types" aria-label="Body types">
     <header>

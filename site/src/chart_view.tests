@@ -58,6 +58,10 @@ test "a restless crowd with hundreds of futures is called restless" {
   tab = open_paused(:majority, drawn_rules(912))
   skip_to_the_end(tab)
   expect becomes_true(2s, () => mood(tab) == "Restless.")
+
+  tab.click("10×")
+  tab.click("Play")
+  always(() => mood(tab) == "Restless.", () => wait(2s))
 }
 
 // Each creature goes through four bodies, and keeps its horn and its wing. Three creatures can

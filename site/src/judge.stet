@@ -41,10 +41,16 @@ pub fn judge(rules: [Rule], start: Census, answer: Vote, limit: Size) -> Verdict
   panic("a crowd that can miss the right ending can reach another")
 }
 
-// The ending that this crowd has already come to. It's none if the vote is still open, or if there
-// are too many futures to tell.
-pub fn ending_of(rules: [Rule], census: Census, limit: Size) -> Ending? {
-  endings_in(try explore(rules, census, limit), rules)[0]
+// The censuses, from this one on, in which the crowd has come to an ending. It's none if there are
+// too many futures to tell.
+pub fn endings_ahead(rules: [Rule], start: Census, limit: Size) -> Map<Census, Ending>? {
+  futures = try explore(rules, start, limit)
+  var endings = Map<Census, Ending>()
+  for at, found in endings_in(futures, rules) {
+    if found is some(ending) { endings[futures.censuses[at]] = ending }
+  }
+
+  endings
 }
 
 fn endings_in(futures: Futures, rules: [Rule]) -> List<Ending?> {

@@ -11,6 +11,10 @@ fn verdict(rules: [Rule], bodies: [Body], answer: Vote) -> Verdict {
   judge(rules, Census.of(bodies), answer, limit)
 }
 
+fn ending_of(rules: [Rule], bodies: [Body]) -> Ending? {
+  endings_ahead(rules, Census.of(bodies), limit)?.get(Census.of(bodies))
+}
+
 test "a crowd that always ends on the right answer is sound" {
   expect verdict([tell_both], [horned, plain, plain], :aye) == :sound
   expect verdict([tell_both], [plain, plain], :nay) == :sound
@@ -31,7 +35,7 @@ test "a crowd that is only unanimous for a while is restless" {
 
 test "a wing that's handed round for ever isn't a stall" {
   pass = Rule(Role(has: [:wing], sheds: [:wing]), Role(lacks: [:wing], grows: [:wing]))
-  expect ending_of([pass], Census.of([Body { wing: true }, plain]), limit) == :restless
+  expect ending_of([pass], [Body { wing: true }, plain]) == :restless
 }
 
 test "other limbs may go on changing once the vote has settled" {
@@ -51,7 +55,7 @@ test "one unlucky meeting is enough to fail, though most runs end well" {
 test "a crowd with too many futures gets no verdict" {
   crowd = Census.of([horned, plain, plain])
   expect judge([tell_both], crowd, :aye, 2) == :tangled
-  expect ending_of([tell_both], crowd, 2) is none
+  expect endings_ahead([tell_both], crowd, 2) is none
 }
 
 // Rules drawn whole ask for so much that they hardly ever match, so these have few clauses.
@@ -87,7 +91,7 @@ fn checked_verdict(rules: [Rule], bodies: [Body], answer: Vote) -> Verdict {
   model = Model(rules, bodies)
   found = judge(rules, Census.of(bodies), answer, model.census_count())
   expect (found == :sound) == model.always_settles(answer)
-  expect ending_of(rules, Census.of(bodies), limit) == model.ending()
+  expect ending_of(rules, bodies) == model.ending()
 
   // The judge gives up exactly when there are more censuses than its limit.
   expect found != :tangled
@@ -95,13 +99,15 @@ fn checked_verdict(rules: [Rule], bodies: [Body], answer: Vote) -> Verdict {
 
   if found is :flawed(ending, route) {
     expect ending != :agreed(answer)
+    from_start = endings_ahead(rules, Census.of(bodies), limit)
 
     // The crowd comes to that ending at the route's last meeting, and to none before it.
     for done in 0..=route.size {
       so_far = acted_out(rules, bodies, route[..done])
       expected: Ending? = if done == route.size { ending } else { none }
       expect Model(rules, so_far).ending() == expected
-      expect ending_of(rules, Census.of(so_far), limit) == expected
+      expect ending_of(rules, so_far) == expected
+      expect from_start?.get(Census.of(so_far)) == expected
     }
   }
 

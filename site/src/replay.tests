@@ -3,7 +3,7 @@ import random
 import ./body { Pair }
 import ./census { Census }
 import ./crowd { Couple }
-import ./judge { Ending, ending_of, judge }
+import ./judge { Ending, endings_ahead, judge }
 import ./motions { Motion, Turnout }
 import ./plaza { Plaza }
 import ./rules { Role, Rule }
@@ -71,7 +71,8 @@ fn replay(motion: Motion, turnout: Turnout, rules: [Rule], seed: Int) -> (Ending
   }
 
   for couple in held { sitting.meet(couple) }
-  expect ending_of(rules, sitting.crowd.census(), limit) == ending
+  census = sitting.crowd.census()
+  expect endings_ahead(rules, census, limit)?.get(census) == ending
   if turnout.size() <= largest_modeled {
     expect Model(rules, sitting.crowd.bodies).ending() == ending
   }
