@@ -1,5 +1,5 @@
 import json
-import test_tabs { BrowserTab, css }
+import test_tabs { BrowserTab, css, open_tab }
 import ./clerk
 import ./helpers { choose, open_with, sentences, store_rules }
 import ./wording
@@ -95,4 +95,12 @@ test "Undo and Redo keep all their steps through anything that leaves their rule
   for _ in 0..2 { tab.click("Undo") }
   expect sentences(tab) == clerk.solution(:veto).map(wording.rule_sentence)
   expect tab.is_disabled("Undo")
+}
+
+// A test can't kill its browser, so this checks where the work is kept.
+test "work is saved in the area that outlasts a crash" {
+  tab = open_tab("/")
+  tab.click("Add a rule")
+  kept = tab.stored(:unsent, "parliament-of-limbs")
+  expect kept is some(text) and json.decode<Papers>(text).articles(:rumor).size == 2
 }
