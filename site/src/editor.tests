@@ -79,8 +79,8 @@ test "rules can still be edited when nothing can be saved" {
 
 test "damaged saved work is set aside, even if it only gives two rules the same id" {
   tab = open_with(:rumor, [Rule {}, Rule {}])
-  saved = tab.stored(:local, "parliament-of-limbs") else panic("it was just saved")
-  tab.store(:local, "parliament-of-limbs", saved.replace(`"id":1`, each(`"id":0`, "nonsense")))
+  saved = tab.stored(:unsent, "parliament-of-limbs") else panic("it was just saved")
+  tab.store(:unsent, "parliament-of-limbs", saved.replace(`"id":1`, each(`"id":0`, "nonsense")))
   tab.reload()
   tab.click("Add a rule")
   expect sentences(tab) == [draft, blank]

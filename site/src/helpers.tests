@@ -19,12 +19,12 @@ pub fn open_with(motion: Motion, rules: [Rule]) -> BrowserTab {
 // Saves these rules as another tab would. A tab that's frozen meanwhile doesn't hear of it.
 pub fn store_rules(tab: BrowserTab, motion: Motion, rules: [Rule], is_heard: Bool = true) {
   text = json.encode(papers_with(motion, rules))
-  tab.store(:local, "parliament-of-limbs", text, is_heard: is_heard)
+  tab.store(:unsent, "parliament-of-limbs", text, is_heard: is_heard)
 }
 
 pub fn open_saved(saved: Papers) -> BrowserTab {
   tab = open_tab("/")
-  tab.store(:local, "parliament-of-limbs", json.encode(saved))
+  tab.store(:unsent, "parliament-of-limbs", json.encode(saved))
   tab.reload()
   tab.set_frame_rate(5)
   tab

@@ -13,7 +13,10 @@ type History = undo.History<List<Article>>
 data Edits { history: History, latest: List<Article> }
 
 var edits = Map<Motion, Edits>()
-live saved = storage.slot("parliament-of-limbs", Papers {})
+
+// Only :unsent outlasts a crash. Work that an earlier version left in :local is carried over.
+live earlier = storage.slot("parliament-of-limbs", Papers {})
+live saved = storage.slot("parliament-of-limbs", @earlier.value, area: :unsent)
 
 // Undoing past another tab's edit would erase it.
 live history = match @edits.get(@motion) {

@@ -1,5 +1,5 @@
 import json
-import test_tabs { BrowserTab, css, open_tab }
+import test_tabs { BrowserTab, css, open_blank_tab, open_tab }
 import ./clerk
 import ./helpers { choose, open_with, sentences, store_rules }
 import ./wording
@@ -69,10 +69,10 @@ test "rules that the clerk's replaced come back with Undo, after a look at anoth
 type Errand = edit_another_motion | other_tab_looks_around | other_tab_edits | other_tab_passes
 
 fn in_other_tab(tab: BrowserTab, make_change: fn(edit Papers)) {
-  text = tab.stored(:local, "parliament-of-limbs") else panic("this tab has saved")
+  text = tab.stored(:unsent, "parliament-of-limbs") else panic("this tab has saved")
   var theirs = json.decode<Papers>(text)
   make_change(edit theirs)
-  tab.store(:local, "parliament-of-limbs", json.encode(theirs))
+  tab.store(:unsent, "parliament-of-limbs", json.encode(theirs))
 }
 
 test "Undo and Redo keep all their steps through anything that leaves their rules alone" {
@@ -103,4 +103,19 @@ test "work is saved in the area that outlasts a crash" {
   tab.click("Add a rule")
   kept = tab.stored(:unsent, "parliament-of-limbs")
   expect kept is some(text) and json.decode<Papers>(text).articles(:rumor).size == 2
+}
+
+test "rules and passes that an earlier version saved are carried over" {
+  var before = Papers { motion: :odd }
+  before.etiquettes[:veto] = as_articles(clerk.solution(:veto))
+  before.fewest_rules[:veto] = 2
+  tab = open_blank_tab()
+  tab.store(:local, "parliament-of-limbs", json.encode(before))
+  tab.visit("/")
+  tab.click("Add a rule")
+  tab.reload()
+  expect tab.is_visible("Motion 8 · The Odd One Out") and sentences(tab).size == 1
+  choose(tab, :veto)
+  expect sentences(tab) == clerk.solution(:veto).map(wording.rule_sentence)
+  expect tab.texts(css(".stamp")) == ["Passed with 2 rules"]
 }
