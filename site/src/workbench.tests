@@ -1,5 +1,5 @@
 import json
-import test_tabs { BrowserTab, css, open_blank_tab, open_tab }
+import test_tabs { BrowserTab, TabStorageArea, css, open_blank_tab, open_tab, role }
 import ./clerk
 import ./helpers { choose, open_with, sentences, store_rules }
 import ./wording
@@ -118,4 +118,15 @@ test "rules and passes that an earlier version saved are carried over" {
   choose(tab, :veto)
   expect sentences(tab) == clerk.solution(:veto).map(wording.rule_sentence)
   expect tab.texts(css(".stamp")) == ["Passed with 2 rules"]
+}
+
+test "a player is told when their saved work can't be read, until they've saved afresh" {
+  tab = open_tab("/")
+  tab.store(each(TabStorageArea.unsent, TabStorageArea.local), "parliament-of-limbs", "nonsense")
+  tab.reload()
+  expect tab.texts(role(:alert)) == ["Your saved work couldn't be read, so it has been set aside."]
+  tab.click("Add a rule")
+  expect tab.count(role(:alert)) == 0
+  tab.reload()
+  expect tab.count(role(:alert)) == 0
 }
