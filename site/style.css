@@ -38,6 +38,8 @@ button.primary:hover { background: #ffdf99; }
 .motion-seat { position: absolute; inset: 0; display: grid; place-content: center; border-radius: inherit; }
 .motion-seat.passed { background: var(--good); color: var(--night); font-weight: 700; }
 
+main > .alert { margin-bottom: 14px; }
+
 .chamber {
   display: grid; grid-template-columns: 460px minmax(0, 1fr); align-items: start; gap: 14px;
   margin: 0; padding: 0;

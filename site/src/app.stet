@@ -34,6 +34,11 @@ view Page() {
       </tabs.Tabs>
     </header>
     <main>
+      if workbench.is_unreadable {
+        <p class="alert warning" role="alert">
+          "Your saved work couldn't be read, so it has been set aside."
+        </p>
+      }
       <tabs.Panel id="motions" class="chamber">
         <div class="desk">
           <OrderPaper motion={workbench.motion}/>

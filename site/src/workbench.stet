@@ -24,6 +24,7 @@ live history = match @edits.get(@motion) {
   else => History.new()
 }
 
+pub live is_unreadable = @saved.is_unreadable or (@saved.found is none and @earlier.is_unreadable)
 pub live motion = @saved.value.motion
 pub live articles = @saved.value.articles(@motion)
 pub live etiquette = @articles.map(article => article.rule)
