@@ -3,3 +3,7 @@ test "the next motion skips those that have passed, and goes round at the end" {
   expect Papers { motion: :veto, fewest_rules }.next_motion() == :quorum
   expect Papers { motion: :threes, fewest_rules }.next_motion() == :seconder
 }
+
+test "a rule can be added beside one that was saved with the largest id" {
+  expect unused_id([Article { id: 1 << 56, rule: Rule {} }]) != 1 << 56
+}
