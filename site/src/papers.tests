@@ -7,3 +7,7 @@ test "the next motion skips those that have passed, and goes round at the end" {
 test "a rule can be added beside one that was saved with the largest id" {
   expect unused_id([Article { id: 1 << 56, rule: Rule {} }]) != 1 << 56
 }
+
+test "there's an unused id, whatever ids are saved" (ids: List<Size>) {
+  expect not ids.has(unused_id(ids.map(id => Article { id, rule: Rule {} })))
+}
