@@ -72,6 +72,8 @@ pub fn as_articles(rules: [Rule]) -> List<Article> {
 pub fn unused_id(articles: [Article]) -> Size {
   claim every article in articles { article.id != result }
 
-  highest = articles.map(article => article.id).max() else return 0
-  highest + 1
+  var id: Size = 0
+  while articles.any(article => article.id == id) { id += 1 }
+
+  id
 }
