@@ -112,3 +112,12 @@ test "the chart follows as many futures as the trial does, and says so when ther
   tab.click("More horned")
   expect becomes_true(2s, () => mood(tab) == "Hard to tell.")
 }
+
+test "two creatures can be introduced by the keyboard" {
+  set_time_limit(2m)
+  tab = open_paused(:rumor, clerk.draft(:rumor))
+  tab.press_in("1 horned", "enter")
+  tab.press_in("8 plain", "enter")
+  wait(4s)
+  expect tab.texts(css(".legend li")) == ["1 winged", "1 horned", "7 plain"]
+}
