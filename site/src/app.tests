@@ -28,6 +28,11 @@ test "the shortcuts work, but not behind the help" {
   expect sentences(tab).size == 1 and tab.is_visible("Play") and tab.is_visible("In session…")
 }
 
+test "every tooltip is on something that the keyboard can reach" {
+  tab = open_tab("/")
+  expect tab.count(css("[data-tip]")) == tab.count(css("button[data-tip], [role=tab] > [data-tip]"))
+}
+
 test "the page fits a phone, a tablet and a small laptop, with the square on the first screen" {
   tab = open_with(:threes, clerk.solution(:threes))
   for width in [340, 390, 768, 920, 1200] {

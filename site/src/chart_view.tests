@@ -121,3 +121,20 @@ test "two creatures can be introduced by the keyboard" {
   wait(4s)
   expect tab.texts(css(".legend li")) == ["1 winged", "1 horned", "7 plain"]
 }
+
+test "the keyboard can arrange any meeting, in either order, but none of a creature with itself" {
+  set_time_limit(2m)
+
+  // The first grows a tail and the second a wing, which shows who took which part.
+  tab = open_paused(:veto, [Rule(Role(grows: [:tail]), Role(grows: [:wing]))])
+  (first, second) = (each("horned", "hoofed"), each("horned", "hoofed"))
+  for name in [first, second] { tab.press_in(css(".legend button", showing: name), "space") }
+  wait(4s)
+  if first == "hoofed" and second == "hoofed" {
+    expect tab.texts(css(".legend li")) == ["1 hoofed", "9 horned"]
+  } else {
+    expect tab.texts(css(".legend li"))[..2] == ["1 {second}, winged", "1 {first}, tailed"]
+  }
+
+  expect tab.is_visible("Press two creatures to introduce them.")
+}
