@@ -68,13 +68,24 @@ pub view Chart() {
   </section>
 }
 
+// This is also the keyboard's way to introduce two creatures.
 view Legend() {
-  <ul class="legend">
+  picked_body = square.picked.map(creature => square.sitting.crowd.bodies[creature])
+
+  <ul class="legend" aria-label="Body types to introduce" tabindex="-1">
     for body in @census.bodies().reversed() key body.number() {
-      <li style.border-color={art.skin(body)} data-tip={wording.body_name(body)}>
-        <Portrait body={body}/>
-        "{@census.count(body)}"
-        <span class="sr-only">" {wording.body_name(body)}"</span>
+      <li>
+        <button
+          class="plain"
+          style.border-color={art.skin(body)}
+          aria-pressed={picked_body == body}
+          data-tip={wording.body_name(body)}
+          on.click={square.pick_one_with(body)}
+        >
+          <Portrait body={body}/>
+          "{@census.count(body)}"
+          <span class="sr-only">" {wording.body_name(body)}"</span>
+        </button>
       </li>
     }
   </ul>

@@ -66,6 +66,10 @@ pub view Help() {
       "A meeting uses only the first rule that fits, so drag the urgent ones to the top. If both creatures fit both rows, chance decides who takes which."
     </p>
     <p>
+      <b>"Make introductions. "</b>
+      "To try a meeting of your own, press two creatures, or two of the body types below the chart."
+    </p>
+    <p>
       <b>"Go to trial. "</b>
       "It follows every order in which crowds of up to {largest_crowd} could meet. They may dither for as long as they like, but must end up unanimous, right about who came, and stay so."
     </p>

@@ -1,5 +1,5 @@
 // The crowd that's in the square now, and the passing of its time.
-import ./body { Pair }
+import ./body { Body, Pair }
 import ./crowd { Couple }
 import ./motions { Turnout }
 import ./plaza { Plaza }
@@ -66,6 +66,12 @@ pub fn pick(creature: Size?) {
 
   @picked = none
   if creature is some(second) and second != first { @plaza.introduce(Couple { first, second }) }
+}
+
+// Creatures with the same body are all alike, so any that isn't picked already will do.
+pub fn pick_one_with(body: Body) {
+  bodies = @sitting.crowd.bodies
+  pick(@plaza.everyone().first_where(creature => bodies[creature] == body and @picked != creature))
 }
 
 pub fn advance(seconds: F64) {
