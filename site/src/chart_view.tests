@@ -33,6 +33,11 @@ test "the chart, its legend and the tally follow the draft to its stall" {
   expect bands(tab, 0.95).join("") == "#c5bbff".repeat(8) + "#b57d1f"
 }
 
+test "a new chart has room for meetings 0 to 11, and its axis says so" {
+  tab = open_paused(:rumor, [])
+  expect tab.texts(css(".axis span")) == ["meeting 0", "pale bands are winged", "11"]
+}
+
 test "an agreement is right or wrong by the starting counts" {
   set_time_limit(2m)
   tab = open_paused(:seconder, clerk.solution(:rumor))
