@@ -38,6 +38,29 @@ test "a new chart has room for meetings 0 to 11, and its axis says so" {
   expect tab.texts(css(".axis span")) == ["meeting 0", "pale bands are winged", "11"]
 }
 
+test "the bands end where the axis puts the latest meeting, from the first to the hundreds" {
+  set_time_limit(3m)
+
+  // Every meeting changes someone, so the chart never stops, and comes to forget its start.
+  tab = open_paused(:rumor, [
+    Rule(Role(has: [:tail], sheds: [:tail]), Role()),
+    Rule(Role(grows: [:tail]), Role()),
+  ])
+  tab.click("10×")
+  width = tab.bounding_box(css("#chart")).width
+  var held = 0
+  for meetings in List.filled(13, 1) + [100, 100, 100] {
+    tab.click(if meetings == 1 { "One meeting" } else { "Skip 100 meetings" })
+    wait(600ms)
+    held += meetings
+    ends = tab.texts(css(".axis span")).filter_map(text => text.replace("meeting ", "").to_int())
+    column = width / F64(ends[1] + 1 - ends[0])
+    latest = column * (F64(held - ends[0]) + 0.5)
+    expect tab.color_at(css("#chart"), latest, 20.0).a == 255
+    expect held == ends[1] or tab.color_at(css("#chart"), latest + column, 20.0).a == 0
+  }
+}
+
 test "an agreement is right or wrong by the starting counts" {
   set_time_limit(2m)
   tab = open_paused(:seconder, clerk.solution(:rumor))
