@@ -17,9 +17,14 @@ pub fn last_meeting_shown(sitting: Sitting) -> Int {
   min(sitting.meetings, latest.meeting + margin)
 }
 
+// A new chart leaves room for meetings that haven't been held yet.
+pub fn meeting_at_right_edge(record: [Entry], last_meeting: Int) -> Int {
+  max(last_meeting, record[0].meeting + shortest_span - 1)
+}
+
 pub fn blocks(record: [Entry], last_meeting: Int) -> List<Block> {
   start = record[0].meeting
-  span = F64(max(shortest_span, last_meeting + 1 - start))
+  span = F64(meeting_at_right_edge(record, last_meeting) + 1 - start)
   var laid = List<Block>()
   for at, entry in record {
     end = record.get(at + 1)?.meeting else (last_meeting + 1)

@@ -12,6 +12,7 @@ const chart_height = 240.0
 
 live census = square.sitting.crowd.census()
 live last_meeting = chart.last_meeting_shown(square.sitting)
+live right_edge = chart.meeting_at_right_edge(square.sitting.record, @last_meeting)
 live blocks = chart.blocks(square.sitting.record, @last_meeting)
 
 table Mood | heading: Str         | detail: Str {
@@ -61,7 +62,7 @@ pub view Chart() {
       <p class="note axis">
         <span>"meeting {square.sitting.record[0].meeting.with_commas()}"</span>
         <span>"pale bands are winged"</span>
-        <span>{@last_meeting.with_commas()}</span>
+        <span>{@right_edge.with_commas()}</span>
       </p>
     </div>
     <Legend/>
