@@ -124,6 +124,21 @@ test "a finger that scrolls the page from a creature doesn't pick it" {
   expect tab.is_visible("Press two creatures to introduce them.")
 }
 
+test "a right click on a creature doesn't pick it, and nor does a drag that only ends there" {
+  set_time_limit(2m)
+  tab = open_with_two()
+  scale = tab.bounding_box(css("#crowd")).width / 800.0
+  is_drag = each(false, true)
+  if is_drag {
+    tab.hover(css(".order-paper h2"))
+    tab.pointer_down()
+  }
+
+  tab.point_at(css("#crowd"), 125.0 * scale, 200.0 * scale)
+  if is_drag { tab.pointer_up() } else { tab.right_click(css("#crowd")) }
+  expect tab.is_visible("Press two creatures to introduce them.")
+}
+
 test "at ten times the speed, two creatures meet many times in three seconds" {
   set_time_limit(2m)
 
