@@ -29,7 +29,8 @@ pub view Square() {
 view Picture() {
   (width, height) = (@stage.width * sharpness, @stage.height * sharpness)
 
-  <div class="picture">
+  // The keyboard picks creatures in the chart's legend.
+  <div class="picture" role="presentation" on.click={pick(event)}>
     <canvas
       width={width}
       height={height}
@@ -42,7 +43,6 @@ view Picture() {
       height={height}
       role="img"
       aria-label="{square.sitting.crowd.bodies.size} creatures in the square"
-      on.pointerup={pick(event)}
       on.mount={await animate(element)}
     ></canvas>
     <p class="caption">

@@ -116,12 +116,15 @@ test "the square starts paused for someone who prefers less motion" {
   expect tab.is_visible("Play")
 }
 
-test "a finger that scrolls the page from a creature doesn't pick it" {
+test "a finger that scrolls the page from a creature doesn't pick it, but a tap does" {
   tab = open_with_two()
   scale = tab.bounding_box(css("#crowd")).width / 800.0
   tab.finger_down(css("#crowd"), 125.0 * scale, 200.0 * scale)
   tab.cancel_touch()
   expect tab.is_visible("Press two creatures to introduce them.")
+  tab.finger_down(css("#crowd"), 125.0 * scale, 200.0 * scale)
+  tab.finger_up()
+  expect tab.is_visible("Now press the one that it should meet.")
 }
 
 test "a right click on a creature doesn't pick it, and nor does a drag that only ends there" {
