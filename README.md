@@ -12,13 +12,26 @@ nobody can count, such as whether the horned outnumber the hoofed. A wing is a v
 
 It's written in Stet, whose pages are experimental. It has been tried only in Chromium.
 
+## Open questions for the owner
+
+- **Should rules that are too tangled be able to pass?** Now they can't, even if they're right. A
+  higher limit would pass more of them, in a slower trial.
+- **Should the square take crowds that the trial doesn't try?** Now it takes up to 24, and ties in
+  The Division, so rules that passed can go wrong there. The clerk's do, on those ties. It could
+  refuse such crowds, or mark them as untried.
+- **Should Undo outlast a reload?** Now it doesn't, so rules that were deleted, or replaced with the
+  clerk's, are then gone. Nor are the rules behind a stamp kept, once they've been edited.
+- **Should each tab have its own open motion?** Now they share one, so opening a motion in one tab
+  opens it in the others, and stops their trials.
+
 ## How to play
 
 1. Pick one of the twelve motions. The clerk has a hint and a solution for each.
 2. Write the etiquette. Press a limb to require or forbid it, or to grow or shed it, and drag the
    rules into order. Your work is saved in the browser, and its tabs share it.
-3. Watch a crowd in the square, or press two creatures to introduce them. The chart of body types
-   shows whether they agree, stall or keep changing their minds. Changing a rule starts them over.
+3. Watch a crowd in the square. The chart of body types shows whether they agree, stall or keep
+   changing their minds. To introduce two creatures, press them, or their body types below the
+   chart, which the keyboard can reach. Changing a rule starts them over.
 4. Press **Try every crowd**. If a crowd can go wrong, press its seat to see that happen.
 
 ## The rules that it keeps
@@ -42,6 +55,9 @@ These are **proved**, for any rules that a player could write:
   (`crowd.stet`, `sitting.stet`).
 - Recording a pass keeps the motion's shortest one, and changes no other motion's and no rules
   (`papers.stet`).
+- Amending the saved papers replaces a motion's rules only if they're the ones that the edit began
+  from, and changes no other motion's and no pass (`papers.stet`). That every edit is saved that way
+  is only tested.
 - A rule counts as never applying exactly when no two bodies would get to use it (`rules.stet`).
 
 **Where the proofs stop.** They're about calls that return, so they don't rule out a panic or a
@@ -68,8 +84,9 @@ These are **only tested**:
   for more (`replay.tests`). Four replays are also followed on the page.
 - That each motion's words mean its condition, by answers worked out by hand for crowds of 12.
 - That the clerk's rules pass each motion.
-- That chance brings every pair together in the square, which is what turns "can always settle"
-  into "does settle in the end".
+- That any run of meetings can happen in the square, which is what turns "can always settle" into
+  "does settle in the end". A skip has every run of three in crowds of up to five, and a crowd of
+  any size that walks holds the same meetings as a skip (`plaza.tests`, `replay.tests`).
 - That the trial and the square always use the open motion and its present rules. Every page test
   checks this after each event.
 - What the page draws, says and saves, including that a pass prints the number of crowds tried.
@@ -80,9 +97,13 @@ These are **only tested**:
 - A pass says nothing about crowds larger than 12, or about how long a crowd takes. The square holds
   up to 24, so you can see for yourself.
 - If a crowd can reach more than 20,000 different counts of bodies, it's too tangled to judge. The
-  trial stops there, and doesn't pass. The square looks ahead through only 400, and says "Debating"
-  when it can't tell.
+  trial stops there, and doesn't pass. The chart looks as far, which can take a few seconds. For
+  such a crowd it says "Hard to tell", until at most 400 are left ahead.
+- Each couple is drawn from the whole crowd, and waits if one of them is busy.
 - The chart shows the last 240 changes, and stops soon after nobody can change any more.
+- Each motion has its own Undo, until a reload or until another tab changes its rules.
+- A tab that missed another's edit drops the player's next one, and shows the newer rules instead.
+- If any of the saved work can't be read, all of it is set aside, and the page says so.
 
 ## The code
 
@@ -94,7 +115,7 @@ It's all in `site/src`, with each file's tests beside it. `replay.tests` spans s
 | Judging | `futures`, `settling`, `judge`, `trial` |
 | Puzzles | `motions`, `clerk`, `papers`, `wording` |
 | Mingling | `plaza`, `sitting`, `chart`, `stage` |
-| State | `workbench`, `square`, `court` |
+| State | `workbench`, `square`, `outlook`, `court` |
 | Painting | `art`, `brush`, `scenery`, `figures` |
 | Views | `app`, and the rest |
 
