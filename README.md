@@ -12,17 +12,21 @@ nobody can count, such as whether the horned outnumber the hoofed. A wing is a v
 
 It's written in Stet, whose pages are experimental. It has been tried only in Chromium.
 
-## Open questions for the owner
+## What the owner decided
 
-- **Should rules that are too tangled be able to pass?** Now they can't, even if they're right. A
-  higher limit would pass more of them, in a slower trial.
-- **Should the square take crowds that the trial doesn't try?** Now it takes up to 24, and ties in
-  The Division, so rules that passed can go wrong there. The clerk's do, on those ties. It could
-  refuse such crowds, or mark them as untried.
-- **Should Undo outlast a reload?** Now it doesn't, so rules that were deleted, or replaced with the
-  clerk's, are then gone. Nor are the rules behind a stamp kept, once they've been edited.
-- **Should each tab have its own open motion?** Now they share one, so opening a motion in one tab
-  opens it in the others, and stops their trials.
+- **A stamp keeps the rules that earned it,** in their order: exactly those that passed the motion's
+  whole trial, and as many as the stamp says. Only a pass with fewer rules replaces them. While they
+  differ from the editor's, **Restore my passing rules** puts them back, as one edit like any other,
+  and starts no trial. A stamp from an earlier version has none, until a pass with that many rules
+  or fewer. Undo itself ends at a reload.
+- **The square marks the crowds that the trial doesn't try,** and no others. It takes ties and crowds
+  of up to 24, where rules that passed can go wrong. So a note by the counts says when a crowd is of
+  more than 12, or else is a tie in The Division, whether or not a trial has been run.
+- **Each tab has its own open motion.** A reload keeps it, and doesn't count as opening it. A new tab
+  begins on the motion that was last opened in any tab. Rules and stamps are shared, but work on one
+  motion never changes another's rules, stamp or kept rules, or disturbs its square, trial or Undo.
+- **Rules that are too tangled can't pass,** even if they're right. Past the limit of 20,000, they
+  get "No verdict".
 
 ## How to play
 
