@@ -1,9 +1,22 @@
-// Steps that several page tests share.
+// Steps that several tests share.
 import json
 import test_tabs { BrowserTab, becomes_true, css, open_tab }
 import ./motions { Motion }
 import ./papers { Papers, as_articles }
-import ./rules { Rule }
+import ./rules { Role, Rule }
+import ./trial { Trial }
+
+// Rules for The Rumor, which `both` passes alone, and `spread` and `tell` pass in that order.
+pub const spread = Rule(Role(has: [:wing]), Role(grows: [:wing]))
+pub const tell = Rule(Role(has: [:horn]), Role(grows: [:wing]))
+pub const both = Rule(Role(has: [:horn], grows: [:wing]), Role(grows: [:wing]))
+
+pub fn finished(motion: Motion, rules: [Rule]) -> Trial {
+  var trial = Trial(motion, rules)
+  while not trial.is_over() { trial = trial.with_next_crowd() }
+
+  trial
+}
 
 fn papers_with(motion: Motion, rules: [Rule]) -> Papers {
   var saved = Papers { motion }

@@ -13,7 +13,11 @@ pub data Papers {
   etiquettes: Map<Motion, List<Article>> = Map(),
   // The size of the shortest etiquette that has passed each motion.
   fewest_rules: Map<Motion, Size> = Map(),
-} where etiquettes.all((_, articles) => have_own_ids(articles))
+  // That etiquette itself. A stamp that an earlier version saved has none.
+  kept_rules: Map<Motion, List<Rule>> = Map(),
+}
+  where etiquettes.all((_, articles) => have_own_ids(articles))
+    and kept_rules.all((passed, rules) => fewest_rules.get(passed) == rules.size)
 
 pub Article is Json
 pub Papers is Json
@@ -32,7 +36,7 @@ pub fn Papers.amend(edit self, motion: Motion, seen: [Article], revised: [Articl
     other == motion or @etiquettes.get(other) == (old @etiquettes).get(other)
   }
 
-  claim identical(@fewest_rules, old @fewest_rules) and @motion == old @motion
+  claim identical(self, Papers { ..old self, etiquettes: @etiquettes })
 
   if @articles(motion) != seen { return false }
   @etiquettes[motion] = revised
@@ -44,15 +48,39 @@ pub fn Papers.record_pass(edit self, trial: Trial) {
   spec best_before = old (@fewest_rules.get(trial.motion) else trial.rules.size)
   claim @fewest_rules.get(trial.motion) == min(best_before, trial.rules.size)
 
+  // Its rules are kept if they're shorter, or if they match a stamp that has none.
+  spec kept_before = (old @kept_rules).get(trial.motion)
+  claim if trial.rules.size < best_before
+      or (trial.rules.size == best_before and kept_before is none) {
+    @kept_rules.get(trial.motion) == trial.rules
+  } else {
+    @kept_rules.get(trial.motion) == kept_before
+  }
+
+  // The stamp never miscounts its rules, and nobody loses a solution except for a shorter one.
+  claim if @kept_rules.get(trial.motion) is some(kept) {
+    @fewest_rules.get(trial.motion) == kept.size
+  }
+
+  claim if kept_before is some(before) {
+    @kept_rules.get(trial.motion) is some(now) and (now == before or now.size < before.size)
+  }
+
   // A pass stamps no other motion, and costs the player none of their rules.
   claim every other: Motion {
-    other == trial.motion or @fewest_rules.get(other) == (old @fewest_rules).get(other)
+    if other != trial.motion {
+      @fewest_rules.get(other) == (old @fewest_rules).get(other)
+        and @kept_rules.get(other) == (old @kept_rules).get(other)
+    }
   }
 
   claim identical(@etiquettes, old @etiquettes) and @motion == old @motion
 
-  edit fewest = @fewest_rules.get_or_insert(trial.motion, trial.rules.size)
-  fewest = min(fewest, trial.rules.size)
+  (motion, size) = (trial.motion, trial.rules.size)
+  fewest = @fewest_rules.get(motion) else size
+  if size > fewest or (size == fewest and @kept_rules.has(motion)) { return }
+  @fewest_rules[motion] = size
+  @kept_rules[motion] = trial.rules
 }
 
 // The next motion that hasn't been passed, going round to any that were skipped.

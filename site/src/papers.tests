@@ -1,3 +1,5 @@
+import ./helpers { both, finished, spread, tell }
+
 test "the next motion skips those that have passed, and goes round at the end" {
   fewest_rules = Map.of([Motion.rumor, Motion.lone_voice], motion => (motion, Size(3)))
   expect Papers { motion: :veto, fewest_rules }.next_motion() == :quorum
@@ -10,4 +12,30 @@ test "a rule can be added beside one that was saved with the largest id" {
 
 test "there's an unused id, whatever ids are saved" (ids: List<Size>) {
   expect not ids.has(unused_id(ids.map(id => Article { id, rule: Rule {} })))
+}
+
+// The Rumor's stamp and kept rules after these passes. An earlier version may have left a `stamp`.
+fn after_passes(stamp: Size?, passes: List<List<Rule>>) -> (Size?, List<Rule>?) {
+  var saved = Papers {}
+  if stamp is some(size) { saved.fewest_rules[:rumor] = size }
+  for rules in passes { saved.record_pass(finished(:rumor, rules)) }
+
+  (saved.fewest_rules.get(:rumor), saved.kept_rules.get(:rumor))
+}
+
+test after_passes {
+  none, [[spread, tell]]                 => (2, [spread, tell])
+  none, [[spread, tell], [both, spread]] => (2, [spread, tell])
+  none, [[spread, tell], [both]]         => (1, [both])
+  none, [[both], [spread, tell]]         => (1, [both])
+  1, [[spread, tell]]                    => (1, none)
+  2, [[spread, tell], [both, spread]]    => (2, [spread, tell])
+  3, [[spread, tell]]                    => (2, [spread, tell])
+}
+
+test "saved rules that aren't as many as their stamp says can't be read" {
+  kept = `"kept_rules":[["rumor",[{}]]]}`
+  expect json.try_decode<Papers>(`{"fewest_rules":[["rumor",1]],` + kept) is not none
+  expect json.try_decode<Papers>(`{"fewest_rules":[["rumor",2]],` + kept) is none
+  expect json.try_decode<Papers>(`{"fewest_rules":[["veto",1]],` + kept) is none
 }

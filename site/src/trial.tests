@@ -1,11 +1,5 @@
 import ./clerk
-
-fn finished(motion: Motion, rules: [Rule]) -> Trial {
-  var trial = Trial(motion, rules)
-  while not trial.is_over() { trial = trial.with_next_crowd() }
-
-  trial
-}
+import ./helpers { finished }
 
 test "the clerk's etiquette passes each motion, and the draft doesn't" {
   set_time_limit(2m)
