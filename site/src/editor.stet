@@ -42,6 +42,12 @@ pub view Editor() {
     <button class="add-rule" on.click={workbench.add_rule()}>
       <Icon name={icons.plus}/>"Add a rule"
     </button>
+    // This is below the rules, so that they stay under the pointer when an edit makes it appear.
+    if workbench.can_restore {
+      <button on.click={workbench.restore_kept_rules()}>
+        <Icon name={icons.stamp}/>"Restore my passing rules"
+      </button>
+    }
   </section>
 }
 

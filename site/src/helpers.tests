@@ -29,10 +29,16 @@ pub fn open_with(motion: Motion, rules: [Rule]) -> BrowserTab {
   open_saved(papers_with(motion, rules))
 }
 
-// Saves these rules as another tab would. A tab that's frozen meanwhile doesn't hear of it.
+// Changes the saved papers as another tab would. A tab that's frozen meanwhile doesn't hear of it.
+pub fn in_other_tab(tab: BrowserTab, make_change: fn(edit Papers), is_heard: Bool = true) {
+  text = tab.stored(:unsent, "parliament-of-limbs") else panic("this tab has saved")
+  var theirs = json.decode<Papers>(text)
+  make_change(edit theirs)
+  tab.store(:unsent, "parliament-of-limbs", json.encode(theirs), is_heard: is_heard)
+}
+
 pub fn store_rules(tab: BrowserTab, motion: Motion, rules: [Rule], is_heard: Bool = true) {
-  text = json.encode(papers_with(motion, rules))
-  tab.store(:unsent, "parliament-of-limbs", text, is_heard: is_heard)
+  in_other_tab(tab, it => it.etiquettes[motion] = as_articles(rules), is_heard: is_heard)
 }
 
 pub fn open_saved(saved: Papers) -> BrowserTab {

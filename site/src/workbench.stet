@@ -24,11 +24,14 @@ live history = match @edits.get(@motion) {
   else => History.new()
 }
 
+live kept_rules: List<Rule>? = @saved.value.kept_rules.get(@motion)
+
 pub live is_unreadable = @saved.is_unreadable or (@saved.found is none and @earlier.is_unreadable)
 pub live motion = @saved.value.motion
 pub live articles = @saved.value.articles(@motion)
 pub live etiquette = @articles.map(article => article.rule)
 pub live fewest_rules = @saved.value.fewest_rules
+pub live can_restore = @kept_rules is some(rules) and rules != @etiquette
 pub live next_motion = @saved.value.next_motion()
 pub live can_undo = @history.can_undo()
 pub live can_redo = @history.can_redo()
@@ -47,6 +50,13 @@ pub fn add_rule() {
 pub fn remove_rule(id: Size) { revise(it => it.retain(article => article.id != id)) }
 
 pub fn replace_rules(rules: [Rule]) { revise(it => it = as_articles(rules)) }
+
+// A tab that was frozen may have missed a shorter pass, or an edit that it mustn't replace unseen.
+pub fn restore_kept_rules() {
+  seen = copy @articles
+  @saved.read_again()
+  if @articles == seen and @kept_rules is some(rules) { replace_rules(rules) }
+}
 
 pub fn set_rule(id: Size, rule: Rule) {
   revise(it => {

@@ -1,7 +1,7 @@
 import json
 import test_tabs { BrowserTab, TabStorageArea, css, open_blank_tab, open_tab, role }
 import ./clerk
-import ./helpers { choose, open_with, sentences, store_rules }
+import ./helpers { choose, in_other_tab, open_with, sentences, store_rules }
 import ./wording
 
 with test_tabs
@@ -14,7 +14,7 @@ test "a tab that slept through another's work doesn't write over it" {
   expect sentences(tab) == clerk.solution(:threes).map(wording.rule_sentence)
 }
 
-type Edit = add | delete | press_limb | reorder | ask_clerk | undo | redo
+type Edit = add | delete | press_limb | reorder | ask_clerk | restore | undo | redo
 
 fn make(tab: BrowserTab, chosen: Edit) {
   match chosen {
@@ -29,6 +29,7 @@ fn make(tab: BrowserTab, chosen: Edit) {
       tab.click(css("summary"))
       tab.click("Replace my rules with the clerk's")
     }
+    :restore => tab.click("Restore my passing rules")
     :undo => tab.click("Undo")
     :redo => tab.click("Redo")
   }
@@ -37,6 +38,11 @@ fn make(tab: BrowserTab, chosen: Edit) {
 // Every kind of edit would change this tab's rules.
 fn open_mid_edit() -> BrowserTab {
   tab = open_with(:threes, clerk.solution(:veto))
+  in_other_tab(tab, it => {
+    it.fewest_rules[:threes] = clerk.solution(:threes).size
+    it.kept_rules[:threes] = clerk.solution(:threes)
+  })
+
   for chosen in [Edit.add, :add, :undo] { make(tab, chosen) }
 
   tab
@@ -67,13 +73,6 @@ test "rules that the clerk's replaced come back with Undo, after a look at anoth
 
 // Things that change the saved papers, and leave this motion's rules alone.
 type Errand = edit_another_motion | other_tab_looks_around | other_tab_edits | other_tab_passes
-
-fn in_other_tab(tab: BrowserTab, make_change: fn(edit Papers)) {
-  text = tab.stored(:unsent, "parliament-of-limbs") else panic("this tab has saved")
-  var theirs = json.decode<Papers>(text)
-  make_change(edit theirs)
-  tab.store(:unsent, "parliament-of-limbs", json.encode(theirs))
-}
 
 test "Undo and Redo keep all their steps through anything that leaves their rules alone" {
   set_time_limit(2m)
