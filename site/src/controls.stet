@@ -10,24 +10,34 @@ pub view Controls() {
   (motion, turnout) = (square.sitting.motion, square.sitting.turnout)
 
   <div class="controls">
-    <div class="group" role="group" aria-label="Who comes">
-      <Stepper
-        body={horned}
-        count={turnout.horned}
-        on.change={square.convene(Turnout { ..turnout, horned: value })}
-      />
-      <Stepper
-        body={motion.others}
-        count={turnout.others}
-        on.change={square.convene(Turnout { ..turnout, others: value })}
-      />
+    <div class="turnout">
+      <div class="group" role="group" aria-label="Who comes">
+        <Stepper
+          body={horned}
+          count={turnout.horned}
+          on.change={square.convene(Turnout { ..turnout, horned: value })}
+        />
+        <Stepper
+          body={motion.others}
+          count={turnout.others}
+          on.change={square.convene(Turnout { ..turnout, others: value })}
+        />
+      </div>
+      <p class="answer">
+        <small>"Right answer"</small>
+        <b>
+          if square.sitting.answer() == :aye { "all wings" } else { "no wings" }
+        </b>
+      </p>
+      // This stays while it's empty, since a screen reader only announces changes to a status.
+      <p class="note omission" role="status">
+        match motion.omission(turnout) {
+          some(:too_large) => "The trial doesn't try crowds of more than {largest_crowd}."
+          some(:tie) => "The trial doesn't try ties in this motion."
+          none => {}
+        }
+      </p>
     </div>
-    <p class="answer">
-      <small>"Right answer"</small>
-      <b>
-        if square.sitting.answer() == :aye { "all wings" } else { "no wings" }
-      </b>
-    </p>
     <Transport/>
   </div>
 }

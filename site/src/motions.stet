@@ -114,6 +114,22 @@ pub fn Motion.excuses(self, turnout: Turnout) -> Bool {
   self == :division and turnout.horned == turnout.others
 }
 
+pub type Omission = too_large | tie
+
+// Why the trial leaves this crowd out, if it does.
+pub fn Motion.omission(self, turnout: Turnout) -> Omission? {
+  require turnout.size() >= smallest_crowd
+  claim (result == :too_large) == (turnout.horned + turnout.others > 12)
+  claim (result == :tie)
+    == (self == :division and turnout.horned == turnout.others and turnout.horned <= 6)
+
+  // A pass never seems to cover a crowd that wasn't tried, or to leave out one that was.
+  claim (result is none) == @turnouts().has(turnout)
+
+  if turnout.size() > largest_crowd { return :too_large }
+  if @excuses(turnout) { :tie } else { none }
+}
+
 // The list has each crowd of 2 to 12 once and no other, but no ties for The Division. The numbers
 // are written out, so that a slip in a constant or in `excuses` can't change them too.
 pub spec fn Motion.is_full_list(self, turnouts: [Turnout]) -> Bool {
