@@ -9,6 +9,8 @@
 .sentence { margin-top: 4px; font-size: 0.87rem; line-height: 1.35; }
 .unreachable { margin-top: 4px; color: var(--bad); font-size: 0.82rem; }
 .add-rule { width: 100%; border: 1px dashed #5b4f96; background: none; }
+.restore { border: 1px solid var(--line); background: var(--raised); color: var(--good); }
+.restore:hover { background: var(--line); }
 
 .role {
   display: grid; grid-template-columns: 36px repeat(4, minmax(0, 1fr)) 18px repeat(4, minmax(0, 1fr)) 36px;

@@ -44,7 +44,7 @@ pub view Editor() {
     </button>
     // This is below the rules, so that they stay under the pointer when an edit makes it appear.
     if workbench.can_restore {
-      <button on.click={workbench.restore_kept_rules()}>
+      <button class="restore" on.click={workbench.restore_kept_rules()}>
         <Icon name={icons.stamp}/>"Restore my passing rules"
       </button>
     }
