@@ -42,9 +42,14 @@ pub fn store_rules(tab: BrowserTab, motion: Motion, rules: [Rule], is_heard: Boo
 }
 
 pub fn open_saved(saved: Papers) -> BrowserTab {
+  earlier = open_tab("/")
+  earlier.store(:unsent, "parliament-of-limbs", json.encode(saved))
+  earlier.close()
+  open_new()
+}
+
+pub fn open_new() -> BrowserTab {
   tab = open_tab("/")
-  tab.store(:unsent, "parliament-of-limbs", json.encode(saved))
-  tab.reload()
   tab.set_frame_rate(5)
   tab
 }

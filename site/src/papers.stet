@@ -9,6 +9,7 @@ import ./trial { Trial }
 pub data Article { key id: Size, rule: Rule }
 
 pub data Papers {
+  // The motion that was last opened in any tab, which a new tab begins on.
   motion: Motion = :rumor,
   etiquettes: Map<Motion, List<Article>> = Map(),
   // The size of the shortest etiquette that has passed each motion.
@@ -84,9 +85,9 @@ pub fn Papers.record_pass(edit self, trial: Trial) {
 }
 
 // The next motion that hasn't been passed, going round to any that were skipped.
-pub fn Papers.next_motion(self) -> Motion? {
+pub fn Papers.next_motion(self, open: Motion) -> Motion? {
   waiting = Motion.all.filter(other => not @fewest_rules.has(other))
-  waiting.first_where(other => Int(other) > Int(@motion)) else waiting.first()
+  waiting.first_where(other => Int(other) > Int(open)) else waiting.first()
 }
 
 fn have_own_ids(articles: [Article]) -> Bool {

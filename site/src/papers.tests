@@ -2,8 +2,8 @@ import ./helpers { both, finished, spread, tell }
 
 test "the next motion skips those that have passed, and goes round at the end" {
   fewest_rules = Map.of([Motion.rumor, Motion.lone_voice], motion => (motion, Size(3)))
-  expect Papers { motion: :veto, fewest_rules }.next_motion() == :quorum
-  expect Papers { motion: :threes, fewest_rules }.next_motion() == :seconder
+  expect Papers { fewest_rules }.next_motion(:veto) == :quorum
+  expect Papers { fewest_rules }.next_motion(:threes) == :seconder
 }
 
 test "a rule can be added beside one that was saved with the largest id" {

@@ -1,4 +1,4 @@
-// The open motion and the player's rules for it. Each edit is saved at once, and can be undone.
+// This tab's motion and the player's rules for it. Each edit is saved at once, and can be undone.
 import storage
 import extra/sortable
 import extra/undo
@@ -6,6 +6,8 @@ import ./motions { Motion }
 import ./papers { Article, Papers, as_articles, unused_id }
 import ./rules { Rule }
 import ./trial { Trial }
+
+const tab_motion_key = "parliament-of-limbs-motion"
 
 type History = undo.History<List<Article>>
 
@@ -18,6 +20,20 @@ var edits = Map<Motion, Edits>()
 live earlier = storage.slot("parliament-of-limbs", Papers {})
 live saved = storage.slot("parliament-of-limbs", @earlier.value, area: :unsent)
 
+pub var motion = starting_motion()
+
+fn starting_motion() -> Motion {
+  name = Storage.get(:session, tab_motion_key) else return @saved.value.motion
+  Motion.from_name(name) else @saved.value.motion
+}
+
+// This also runs as the tab begins. If the browser refuses, a reload begins as a new tab would.
+task keep_motion_for_reload {
+  restart on @motion
+
+  _ = Storage.set(:session, tab_motion_key, @motion.name)
+}
+
 // Undoing past another tab's edit would erase it.
 live history = match @edits.get(@motion) {
   some(own) if own.latest == @articles => own.history
@@ -27,17 +43,17 @@ live history = match @edits.get(@motion) {
 live kept_rules: List<Rule>? = @saved.value.kept_rules.get(@motion)
 
 pub live is_unreadable = @saved.is_unreadable or (@saved.found is none and @earlier.is_unreadable)
-pub live motion = @saved.value.motion
 pub live articles = @saved.value.articles(@motion)
 pub live etiquette = @articles.map(article => article.rule)
 pub live fewest_rules = @saved.value.fewest_rules
 pub live can_restore = @kept_rules is some(rules) and rules != @etiquette
-pub live next_motion = @saved.value.next_motion()
+pub live next_motion = @saved.value.next_motion(@motion)
 pub live can_undo = @history.can_undo()
 pub live can_redo = @history.can_redo()
 
 pub fn open(chosen: Motion) {
   if chosen == @motion { return }
+  @motion = chosen
   @saved.change(it => it.motion = chosen)
 }
 
