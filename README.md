@@ -37,6 +37,8 @@ It's written in Stet, whose pages are experimental. It has been tried only in Ch
    changing their minds. To introduce two creatures, press them, or their body types below the
    chart, which the keyboard can reach. Changing a rule starts them over.
 4. Press **Try every crowd**. If a crowd can go wrong, press its seat to see that happen.
+5. Once you've passed, try for fewer rules. **Restore my passing rules**, below the list, brings
+   back your shortest pass.
 
 ## The rules that it keeps
 
@@ -57,11 +59,16 @@ These are **proved**, for any rules that a player could write:
 - The judge, which keeps only counts, gets the same counts from a meeting as the square does. So if
   it says that a crowd ends right, no meetings in the square can put that out of reach
   (`crowd.stet`, `sitting.stet`).
-- Recording a pass keeps the motion's shortest one, and changes no other motion's and no rules
-  (`papers.stet`).
+- Recording a pass keeps the motion's shortest one. It keeps the trial's own rules, in order, exactly
+  when the motion has no stamp, or they're fewer than its stamp says, or as many as a stamp that has
+  no rules. The stamp then counts the kept rules. No other motion's stamp or kept rules change, and
+  nor does any editor's list (`papers.stet`).
 - Amending the saved papers replaces a motion's rules only if they're the ones that the edit began
-  from, and changes no other motion's and no pass (`papers.stet`). That every edit is saved that way
-  is only tested.
+  from, and changes no other motion's, no stamp and no kept rules (`papers.stet`). That every edit
+  is saved that way is only tested.
+- A crowd of two or more is given a reason for a note exactly when it isn't on its motion's list for
+  the trial. The reason is its size if that's over 12, and otherwise the tie (`motions.stet`).
+  Showing the note is only tested.
 - A rule counts as never applying exactly when no two bodies would get to use it (`rules.stet`).
 
 **Where the proofs stop.** They're about calls that return, so they don't rule out a panic or a
@@ -74,6 +81,7 @@ These are **checked at run time**, on every call:
 - The search for the meetings that settle a crowd isn't proved. Its result is checked, and it's that
   check which is proved to be enough.
 - Only a trial that has passed is recorded as a pass.
+- Saved work is read only if each stamp's kept rules are as many as it says. They aren't tried again.
 - A meeting in the square is between two different creatures of the crowd.
 
 These are **only tested**:
@@ -93,6 +101,12 @@ These are **only tested**:
   any size that walks holds the same meetings as a skip (`plaza.tests`, `replay.tests`).
 - That the trial and the square always use the open motion and its present rules. Every page test
   checks this after each event.
+- When the restore button shows, what it does, and that earlier versions' work opens
+  (`restoring.tests`, `workbench.tests`).
+- That each tab keeps its motion, square, trial and Undo while another works (`several_tabs.tests`,
+  `workbench.tests`).
+- That the note fits a phone, moves no count button, and is marked as a status for screen readers
+  (`controls.tests`). It hasn't been tried with a real one.
 - What the page draws, says and saves, including that a pass prints the number of crowds tried.
 
 ## What was decided where the brief is silent
@@ -108,6 +122,17 @@ These are **only tested**:
 - Each motion has its own Undo, until a reload or until another tab changes its rules.
 - A tab that missed another's edit drops the player's next one, and shows the newer rules instead.
 - If any of the saved work can't be read, all of it is set aside, and the page says so.
+- Neither an edit, nor pressing the motion that's already open, counts as opening it. A duplicated
+  tab begins on the motion of the one that it copies.
+
+## Where the browser's storage falls short
+
+- It has no lock. If two tabs save within about 5 ms, as when a trial passes in one just as a rule is
+  edited in another, one of those two changes can be lost, even if they're to different motions.
+- If the browser is killed within a minute of opening a motion, its next tab may begin on an earlier
+  one. The saved work itself comes back.
+- A version from before kept rules drops them when it saves, and leaves the stamps. That goes for a
+  rollback, and for a tab that's been open since then, so reload those.
 
 ## The code
 
