@@ -27,6 +27,18 @@ It's written in Stet, whose pages are experimental. It has been tried only in Ch
   motion never changes another's rules, stamp or kept rules, or disturbs its square, trial or Undo.
 - **Rules that are too tangled can't pass,** even if they're right. Past the limit of 20,000, they
   get "No verdict".
+- **The minutes are true.** They list the start, and the last 240 meetings that changed someone.
+  Going back to a line pauses the square, and gives each creature exactly the body that it had then,
+  with that moment's meeting count, rules' uses, chart and ending. The crowd is still judged by its
+  starting counts, and no rule, Undo, trial result or stamp changes. Later lines stay until a new
+  meeting is held. Starting over clears the minutes, and they aren't saved.
+- **A line is marked exactly when the right answer was in reach before that meeting and not after
+  it.** It's in reach while some further meetings could bring everyone to it for good. So rules that
+  passed never get a mark in a crowd that was tried. The marked line always stays. If the starting
+  crowd is past the limit of 20,000, nothing is marked.
+- **A paused square lists who could meet next:** each pair of body types once, or both ways round if
+  that changes the result. Those that would lose the right answer are marked.
+- **The three limits of the browser's storage,** which are listed below, are accepted.
 
 ## How to play
 
