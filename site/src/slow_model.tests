@@ -56,9 +56,17 @@ fn Model.keep_their_votes(self) -> List<Bool> {
   kept
 }
 
-pub fn Model.always_settles(self, answer: Vote) -> Bool {
+// For each lineup, whether some further meetings could bring everyone to the answer for good.
+pub fn Model.in_reach(self, answer: Vote) -> Map<List<Body>, Bool> {
   can_err = @can_reach(@lineups.map(lineup => lineup.any(body => body.wing != (answer == :aye))))
-  not @can_reach(can_err.map(it => not it)).has(false)
+  var found = Map<List<Body>, Bool>()
+  for at, can_settle in @can_reach(can_err.map(it => not it)) { found[@lineups[at]] = can_settle }
+
+  found
+}
+
+pub fn Model.always_settles(self, answer: Vote) -> Bool {
+  @in_reach(answer).all((_, can_settle) => can_settle)
 }
 
 // The ending that the first lineup has already come to.
