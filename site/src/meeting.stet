@@ -1,0 +1,30 @@
+// What one meeting does, whether it has been held or only could be.
+import ./body { Pair }
+import ./census { Census }
+import ./rules { Rule, first_match, outcome }
+
+pub data Meeting {
+  arrived: Pair,
+  // The position of the rule that governs it, if any fits.
+  rule: Size?,
+  parted: Pair,
+  // The whole crowd, on either side of it.
+  before: Census,
+  after: Census,
+}
+
+pub fn Meeting.new(rules: [Rule], census: Census, pair: Pair) -> Meeting {
+  claim result.arrived == pair and result.parted == outcome(rules, pair)
+  claim result.rule == first_match(rules, pair)
+  claim result.before == census and result.after == census.after(rules, pair)
+
+  Meeting {
+    arrived: pair,
+    rule: first_match(rules, pair),
+    parted: outcome(rules, pair),
+    before: census,
+    after: census.after(rules, pair),
+  }
+}
+
+pub fn Meeting.changes_someone(self) -> Bool { @parted != @arrived }
