@@ -41,12 +41,14 @@ button.primary:hover { background: #ffdf99; }
 main > .alert { margin-bottom: 14px; }
 
 .chamber {
-  display: grid; grid-template-columns: 460px minmax(0, 1fr); align-items: start; gap: 14px;
+  display: grid; grid-template-columns: 460px minmax(0, 1fr); grid-template-rows: auto 1fr; align-items: start; gap: 14px;
   margin: 0; padding: 0;
 }
 
 .desk { display: grid; gap: 14px; }
-.floor { display: grid; grid-template-columns: minmax(0, 4fr) minmax(0, 5fr); gap: 14px; }
+
+/* The minutes go below the desk, so that the square is beside them. */
+.floor { display: grid; grid-row: span 2; grid-template-columns: minmax(0, 4fr) minmax(0, 5fr); gap: 14px; }
 
 .panel { display: grid; grid-template-columns: minmax(0, 1fr); align-content: start; gap: 8px; padding: 10px 14px 14px; border-radius: 14px; background: var(--panel); }
 .panel > header { display: flex; flex-wrap: wrap; align-items: center; gap: 4px; min-height: 32px; }
@@ -71,7 +73,7 @@ main > .alert { margin-bottom: 14px; }
 
 @media (max-width: 900px) {
   .house { padding: 0 10px 20px; }
-  .chamber { grid-template-columns: minmax(0, 1fr); }
+  .chamber { grid-template-columns: minmax(0, 1fr); grid-template-rows: none; }
 
   /* The first screen shows the motion and then the creatures. */
   .desk, .floor { display: contents; }

@@ -6,6 +6,7 @@ import ./chart_view { Chart }
 import ./court_view { Court }
 import ./editor { Editor }
 import ./help { Help }
+import ./minutes_view { MinutesPanel }
 import ./motions { Motion }
 import ./order_paper { OrderPaper }
 import ./portraits { Portrait }
@@ -49,6 +50,7 @@ view Page() {
           <Chart/>
           <Court/>
         </div>
+        <MinutesPanel/>
       </tabs.Panel>
     </main>
     <Help/>

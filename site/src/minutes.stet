@@ -32,6 +32,8 @@ pub fn Minutes.current(self) -> Line {
   @lines.last_where(line => line.number() <= @sitting.meetings) else panic("the start always stays")
 }
 
+pub fn Minutes.has_later_lines(self) -> Bool { @lines.last()?.place != @current().place }
+
 pub fn Minutes.listed(self) -> List<Line> { @lines }
 
 pub fn Minutes.go_back_to(edit self, number: Int) {

@@ -89,6 +89,13 @@ pub fn Plaza.postpone(edit self) {
   @encounters.retain(it => it.progress is not none)
 }
 
+// Drops the meetings that are under way, and all that were to come.
+pub fn Plaza.call_off(edit self) {
+  @encounters.clear()
+  @requests.clear()
+  @agenda.clear()
+}
+
 // Returns the next `count` meetings at once, with no walking.
 pub fn Plaza.skip(edit self, count: Size) -> List<Couple> {
   @postpone()

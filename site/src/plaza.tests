@@ -63,3 +63,13 @@ test "each creature keeps to the agenda through a pause, a step and a skip" (
       == planned
   }
 }
+
+test "nothing that was under way or planned takes place once it's called off" {
+  agenda = List.filled(50, Couple { first: 0, second: 3 })
+  var plaza = Plaza(6, agenda, 1)
+  _ = plaza.advance(0.01, true)
+  plaza.request_next()
+  plaza.call_off()
+  expect run(edit plaza, 10, false).is_empty()
+  expect plaza.skip(20) == Plaza(6, [], 1).skip(20)
+}

@@ -1,6 +1,7 @@
 // The crowd that's in the square now, and the passing of its time.
 import ./body { Body, Pair }
 import ./crowd { Couple }
+import ./minutes { Minutes }
 import ./motions { Turnout }
 import ./plaza { Plaza }
 import ./sitting { Sitting }
@@ -12,7 +13,14 @@ const longest_step = 0.04
 pub const meetings_in_a_skip = 100
 pub const paces: List<Int> = [1, 3, 10]
 
-pub var sitting = Sitting(workbench.motion, workbench.motion.opening_turnout(), workbench.etiquette)
+pub var minutes =
+  Minutes(Sitting(workbench.motion, workbench.motion.opening_turnout(), workbench.etiquette))
+
+pub live sitting = @minutes.sitting
+
+// How many times the crowd has begun afresh, from the start or from a line that it went back to.
+pub var takes = 0
+
 pub var plaza = Plaza(@sitting.crowd.bodies.size, [], 0)
 pub var seconds_passed = 0.0
 pub var is_mingling = not Window.matches_media("(prefers-reduced-motion: reduce)")
@@ -35,10 +43,11 @@ task follow_workbench {
 
 // The sitting opens with the meetings in `route`, and is then left to chance.
 pub fn convene(turnout: Turnout, route: [Pair] = []) {
-  @sitting = Sitting(workbench.motion, turnout, workbench.etiquette)
+  @minutes = Minutes(Sitting(workbench.motion, turnout, workbench.etiquette))
   agenda = @sitting.crowd.cast(@sitting.rules, route)
   @plaza = Plaza(@sitting.crowd.bodies.size, agenda, Random.below(1 << 30))
   @picked = none
+  @takes += 1
 }
 
 pub fn start_over() { convene(copy @sitting.turnout) }
@@ -56,6 +65,13 @@ pub fn step() {
 }
 
 pub fn skip_ahead() { hold(@plaza.skip(meetings_in_a_skip)) }
+
+pub fn go_back_to(number: Int) {
+  @is_mingling = false
+  @plaza.call_off()
+  @picked = none
+  @minutes.go_back_to(number)
+}
 
 // The second creature to be picked meets the first. Picking nobody, or the same one, lets go.
 pub fn pick(creature: Size?) {
@@ -84,5 +100,8 @@ pub fn advance(seconds: F64) {
 }
 
 fn hold(meetings: [Couple]) {
-  for couple in meetings { @sitting.meet(couple) }
+  for couple in meetings {
+    if @minutes.has_later_lines() { @takes += 1 }
+    @minutes.hold(couple)
+  }
 }

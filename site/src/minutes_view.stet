@@ -1,0 +1,79 @@
+// The minutes: what has happened to the crowd in the square, line by line.
+import icons { Icon }
+import widgets/list_keys
+import ./meeting_view { MeetingRow }
+import ./minutes { Line }
+import ./square
+
+live lines = square.minutes.listed()
+live current_place = square.minutes.current().place
+live previous_line = @lines.last_where(line => line.place < @current_place)
+live next_line = @lines.first_where(line => line.place > @current_place)
+live left_out = @lines[@lines.size - 1].place + 1 - @lines.size
+
+pub view MinutesPanel() {
+  <section class="panel" id="minutes" aria-label="The minutes" tabindex="-1">
+    <header><h2>"The minutes"</h2></header>
+    <ol
+      class="rows lines"
+      aria-label="Meetings so far"
+      follow={square.takes}
+      on.keydown={move_focus(event)}
+    >
+      for at, line in @lines key line.place {
+        <li
+          class.later={line.place > @current_place}
+          class.after-gap={at > 0 and line.place > @lines[at - 1].place + 1}
+        >
+          <LineRow line={line} is_current={line.place == @current_place}/>
+        </li>
+      }
+    </ol>
+    <div class="steps">
+      <button class="small" disabled={@previous_line is none} on.click={move_to(@previous_line)}>
+        <Icon name={icons.chevron_up}/>"Back"
+      </button>
+      <button class="small" disabled={@next_line is none} on.click={move_to(@next_line)}>
+        <Icon name={icons.chevron_down}/>"Forward"
+      </button>
+      <p class="note left-out">
+        if @left_out > 0 {
+          "{@left_out.with_noun("earlier line is", "earlier lines are")} left out."
+        }
+      </p>
+    </div>
+  </section>
+}
+
+// Tab stops only at the current line, and the arrow keys reach the rest.
+view LineRow(line: Line, is_current: Bool) {
+  <MeetingRow
+    meeting={line.meeting}
+    id="line-{line.number()}"
+    aria-current={is_current}
+    tabindex={if is_current { 0 } else { -1 }}
+    on.click={square.go_back_to(line.number())}
+  >
+    if line.meeting?.rule is some(at) {
+      <b>"Meeting {line.number()}"</b>
+      <span class="note">" Rule {at + 1} "</span>
+    } else {
+      <b>"The start"</b>
+    }
+  </MeetingRow>
+}
+
+fn move_to(line: Line?) {
+  number = line?.number() else return
+  square.go_back_to(number)
+  Window.scroll_into_view("line-{number}")
+}
+
+fn move_focus(key: KeyEvent) {
+  move = list_keys.move_for(key.key, :column) else return
+  key.prevent_default()
+  rows = Window.find("#minutes .lines button", "id")
+  focused = rows.find_where(((_, has_focus)) => has_focus)
+  at = list_keys.item_after(move, focused, rows.size, :stop, _ => true) else return
+  Window.focus(rows[at].0)
+}

@@ -1,0 +1,167 @@
+import test_tabs { BrowserTab, becomes_true, css, wait }
+import ./clerk
+import ./helpers { choose, color_at, open_paused, report, try_every_crowd }
+import ./motions { Motion }
+import ./rules { Role, Rule }
+
+with test_tabs
+
+// Every meeting changes someone.
+const wag: List<Rule> = [
+  Rule(Role(has: [:tail], sheds: [:tail]), Role()),
+  Rule(Role(grows: [:tail]), Role()),
+]
+
+fn open_crowd(motion: Motion, rules: [Rule], horned: Int, others: Int) -> BrowserTab {
+  tab = open_paused(motion, rules)
+  tab.click("10×")
+  for at, shown in tab.texts(css(".stepper output")) {
+    (count, kind) = shown.cut(' ')
+    more = [horned, others][at] - (count.to_int() else panic("it begins with a count"))
+    for _ in 0..more.abs() {
+      tab.click("{if more > 0 { "More" } else { "Fewer" }} {kind else ""}")
+    }
+  }
+
+  tab
+}
+
+fn introduce(tab: BrowserTab, first: Str, second: Str) {
+  for name in [first, second] { tab.click(css(".legend button[data-tip='{name}']")) }
+  wait(600ms)
+}
+
+fn open_tie() -> BrowserTab { open_crowd(:majority, clerk.solution(:division), 2, 2) }
+
+fn stall_the_tie(tab: BrowserTab) {
+  introduce(tab, "hoofed", "hoofed")
+  introduce(tab, "horned", "hoofed")
+  introduce(tab, "horned", "plain")
+  introduce(tab, "horned, winged", "hoofed")
+}
+
+fn titles(tab: BrowserTab, kind: Str = "li") -> List<Text> { tab.texts(css(".lines {kind} b")) }
+
+fn titled(from: Int, to: Int) -> List<Text> {
+  List.filled_by(to + 1 - from, at => "Meeting {from + at}")
+}
+
+fn press_line(tab: BrowserTab, number: Int) { tab.click(css("#line-{number}")) }
+
+fn text_of(tab: BrowserTab, selector: Str) -> Text { tab.texts(css(selector)).join(" | ") }
+
+// A creature is wider and taller than the gaps between these points.
+fn picture(tab: BrowserTab) -> List<Text> {
+  wait(400ms)
+  List.filled_by(
+    28 * 9,
+    at => color_at(tab, "#crowd", F64(60 + 24 * (at % 28)), F64(100 + 24 * (at / 28))),
+  )
+}
+
+test "a line gives its meeting's number, its rule, and both bodies before and after" {
+  set_time_limit(2m)
+  tab = open_tie()
+  stall_the_tie(tab)
+  expect tab.texts(css(".lines li")) == [
+    "The start",
+    "Meeting 2 Rule 1 horned to plain and hoofed to plain",
+    "Meeting 3 Rule 2 horned to horned, winged and plain to winged",
+    "Meeting 4 Rule 1 horned, winged to winged and hoofed to plain",
+  ]
+  limbs = [1, 2, 3, 4].map(
+    at => ["horn", "hoof", "wing"]
+      .filter(limb => {
+        tab.count(css("#line-4 svg:nth-of-type({at}) [data-limb={limb}]")) == 1
+      })
+      .join(" ")
+  )
+  expect limbs == ["horn wing", "wing", "hoof", ""]
+}
+
+test "going back restores the crowd and its figures, and Forward brings back the same creatures" {
+  set_time_limit(3m)
+  tab = open_tie()
+  stall_the_tie(tab)
+  stall = picture(tab)
+  expect text_of(tab, ".mood b") == "Stalled." and tab.is_disabled("Forward")
+
+  press_line(tab, 2)
+  expect text_of(tab, ".legend li") == "1 hoofed | 1 horned | 2 plain"
+  expect text_of(tab, ".meetings") == "2 meetings" and text_of(tab, ".mood b") == "Debating."
+  expect text_of(tab, ".uses") == "used 1 time | used 0 times | used 1 time"
+  expect titles(tab, ".later") == titled(3, 4)
+    and titles(tab, "[aria-current=true]") == titled(2, 2)
+  expect picture(tab) != stall
+
+  for _ in 0..2 { tab.click("Forward") }
+  expect text_of(tab, ".mood b") == "Stalled." and picture(tab) == stall
+  for _ in 0..3 { tab.click("Back") }
+  expect text_of(tab, ".meetings") == "0 meetings" and tab.is_disabled("Back")
+}
+
+test "going back pauses, and drops the meetings under way, a pick and the rest of a replay" {
+  set_time_limit(2m)
+  tab = open_paused(:rumor, clerk.draft(:rumor))
+  try_every_crowd(tab)
+  tab.click("1 horned and 8 plain: can stall")
+  expect becomes_true(5s, () => titles(tab).size == 2)
+  for name in ["horned", "plain", "plain"] { tab.click(css(".legend [data-tip={name}]")) }
+  press_line(tab, 0)
+  wait(4s)
+  expect tab.is_visible("Play") and tab.is_visible("Press two creatures to introduce them.")
+  expect text_of(tab, ".meetings") == "0 meetings" and titles(tab, ".later") == titled(1, 1)
+  expect report(tab)[0] == "Not passed"
+}
+
+test "the list follows the latest line, says what's left out, and takes the chart back with it" {
+  set_time_limit(3m)
+  tab = open_crowd(:rumor, wag, 1, 1)
+  for _ in 0..2 { tab.click("Skip 100 meetings") }
+  expect titles(tab).size == 201 and text_of(tab, ".left-out") == ""
+  tab.click("Skip 100 meetings")
+  expect titles(tab) == ["The start"] + titled(61, 300)
+  expect text_of(tab, ".left-out") == "60 earlier lines are left out."
+  expect tab.bounding_box(css("#line-300")).overlaps(tab.bounding_box(css(".lines")))
+
+  press_line(tab, 61)
+  expect text_of(tab, ".axis span") == "meeting 0 | pale bands are winged | 61"
+  tab.click("Back")
+  expect text_of(tab, ".meetings") == "0 meetings"
+  tab.click("Skip 100 meetings")
+  expect titles(tab) == ["The start"] + titled(1, 100) and text_of(tab, ".left-out") == ""
+  expect tab.bounding_box(css("#line-100")).overlaps(tab.bounding_box(css(".lines")))
+}
+
+type Restart = button | count | rule | seat | motion | reload
+
+test "whatever starts the square over clears the minutes" {
+  set_time_limit(3m)
+  tab = open_paused(:rumor, wag)
+  for restart in Restart.all {
+    tab.click("Skip 100 meetings")
+    expect titles(tab).size > 100
+    match restart {
+      :button => tab.click("Start over")
+      :count => tab.click("More plain")
+      :rule => tab.click("Add a rule")
+      :seat => tab.click("2 horned and 2 plain: not tried yet")
+      :motion => for motion in [Motion.veto, :rumor] { choose(tab, motion) }
+      :reload => tab.reload()
+    }
+
+    expect titles(tab) == ["The start"]
+  }
+}
+
+test "the keyboard reaches every line, from one stop" {
+  set_time_limit(2m)
+  tab = open_tie()
+  stall_the_tie(tab)
+  tab.press_in("Back", "shift+tab")
+  expect tab.is_focused(css("#line-4")) and tab.count(css(".lines [tabindex='0']")) == 1
+  for key in ["home", "down", "down", "up", "enter"] { tab.press(key) }
+  expect text_of(tab, ".meetings") == "2 meetings" and tab.is_focused(css("#line-2"))
+  tab.press_in("Forward", "space")
+  expect text_of(tab, ".meetings") == "3 meetings"
+}
