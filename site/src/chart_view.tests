@@ -1,6 +1,6 @@
 import test_tabs { BrowserTab, becomes_true, css, wait }
 import ./clerk
-import ./helpers { color_at, open_paused, store_rules }
+import ./helpers { color_at, fidget, open_paused, store_rules }
 import ./rules { Role, Rule }
 import ./slow_model { drawn_rules }
 
@@ -91,13 +91,6 @@ test "a restless crowd with hundreds of futures is called restless" {
   tab.click("Play")
   always(() => mood(tab) == "Restless.", () => wait(2s))
 }
-
-// Each creature goes through four bodies, and keeps its horn and its wing. Three creatures can
-// share out four bodies in 20 ways, four in 35, six in 84, seven in 120 and eight in 165.
-const fidget: List<Rule> = [
-  Rule(Role(lacks: [:tail], grows: [:tail]), Role()),
-  Rule(Role(lacks: [:hoof], grows: [:hoof], sheds: [:tail]), Role()),
-]
 
 const all_rise = Rule(Role(lacks: [:wing], grows: [:wing]), Role())
 const horns_rise = Rule(Role(has: [:horn], lacks: [:wing], grows: [:wing]), Role())

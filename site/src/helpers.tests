@@ -11,6 +11,22 @@ pub const spread = Rule(Role(has: [:wing]), Role(grows: [:wing]))
 pub const tell = Rule(Role(has: [:horn]), Role(grows: [:wing]))
 pub const both = Rule(Role(has: [:horn], grows: [:wing]), Role(grows: [:wing]))
 
+// In The Rumor, a crowd of two goes wrong if the plain one is first to grow a tail. It then flaps
+// its wings at every meeting.
+pub const tail_race: List<Rule> = [
+  Rule(Role(has: [:horn, :tail], grows: [:wing]), Role(grows: [:wing])),
+  Rule(Role(has: [:wing], sheds: [:wing]), Role(has: [:wing], sheds: [:wing])),
+  Rule(Role(has: [:tail], grows: [:wing]), Role(grows: [:wing])),
+  Rule(Role(grows: [:tail]), Role()),
+]
+
+// Each creature goes through four bodies, and keeps its horn and its wing. Three creatures can
+// share out four bodies in 20 ways, four in 35, six in 84, seven in 120 and eight in 165.
+pub const fidget: List<Rule> = [
+  Rule(Role(lacks: [:tail], grows: [:tail]), Role()),
+  Rule(Role(lacks: [:hoof], grows: [:hoof], sheds: [:tail]), Role()),
+]
+
 pub fn finished(motion: Motion, rules: [Rule]) -> Trial {
   var trial = Trial(motion, rules)
   while not trial.is_over() { trial = trial.with_next_crowd() }

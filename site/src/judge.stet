@@ -2,6 +2,7 @@
 import ./body { Pair }
 import ./census { Census, Vote }
 import ./futures { Futures, explore }
+import ./reach { Reach }
 import ./rules { Rule, outcome }
 import ./settling
 
@@ -44,7 +45,20 @@ pub fn judge(rules: [Rule], start: Census, answer: Vote, limit: Size) -> Verdict
 // The censuses, from this one on, in which the crowd has come to an ending. It's none if there are
 // too many futures to tell.
 pub fn endings_ahead(rules: [Rule], start: Census, limit: Size) -> Map<Census, Ending>? {
+  endings_by_census(try explore(rules, start, limit), rules)
+}
+
+// All that the square needs to know of a crowd's futures.
+pub data Survey { endings: Map<Census, Ending>, reach: Reach }
+
+pub fn survey(rules: [Rule], start: Census, answer: Vote, limit: Size) -> Survey? {
+  claim if result is some(found) { found.reach.rules == rules and found.reach.answer == answer }
+
   futures = try explore(rules, start, limit)
+  Survey { endings: endings_by_census(futures, rules), reach: Reach(futures, rules, answer) }
+}
+
+fn endings_by_census(futures: Futures, rules: [Rule]) -> Map<Census, Ending> {
   var endings = Map<Census, Ending>()
   for at, found in endings_in(futures, rules) {
     if found is some(ending) { endings[futures.censuses[at]] = ending }

@@ -10,3 +10,7 @@
 .bodies { display: grid; grid-template-columns: auto 1fr auto auto 1fr; align-items: center; gap: 0 4px; }
 .bodies :global(.portrait) { width: 22px; height: 27px; }
 .arrow::before { content: "→" / ""; color: var(--quiet); }
+
+.meeting.marked { box-shadow: inset 3px 0 var(--bad); background: #3a1830; }
+.mark { display: flex; align-items: center; gap: 3px; color: var(--bad); font-size: 0.72rem; font-weight: 600; }
+.mark :global(svg) { flex: none; width: 12px; height: 12px; }

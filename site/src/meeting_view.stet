@@ -1,12 +1,16 @@
 // A meeting as a row to press, with a heading and then both bodies before and after.
+import icons { Icon }
 import ./body { Body }
 import ./meeting { Meeting }
 import ./portraits { Portrait }
 import ./wording
 
-pub view MeetingRow(meeting: Meeting?, children: view(), ...button) {
-  <button class="plain meeting" ...>
-    <span class="heading">children()</span>
+pub view MeetingRow(meeting: Meeting?, mark: Str?, children: view(), ...button) {
+  <button class="plain meeting" class.marked={mark is not none} ...>
+    <span class="heading">
+      children()
+      if mark is some(words) { <span class="mark"><Icon name={icons.flag}/>"{words} "</span> }
+    </span>
     if meeting is some(held) {
       <span class="bodies">
         <Change before={held.arrived.first} after={held.parted.first}/>

@@ -1,14 +1,18 @@
+import random
 import ./body { Pair, hoofed, horned, plain }
 import ./clerk
-import ./motions { Turnout }
+import ./helpers { tail_race }
+import ./judge { survey }
+import ./motions { Motion, Turnout }
 import ./rules { Role, Rule }
+import ./slow_model { Model, drawn_rules }
 
-fn numbers(minutes: Minutes) -> List<Int> { minutes.listed().map(line => line.number()) }
+fn numbers(minutes: Minutes) -> List<Int> { minutes.listed(:tangled).map(line => line.number()) }
 
 fn span(from: Int, to: Int) -> List<Int> { List.filled_by(to + 1 - from, at => from + at) }
 
 fn hold_all(edit minutes: Minutes, couples: [(Size, Size)]) {
-  for (first, second) in couples { minutes.hold(Couple { first, second }) }
+  for (first, second) in couples { minutes.hold(Couple { first, second }, :tangled) }
 }
 
 fn tie() -> Minutes {
@@ -58,4 +62,109 @@ test "the oldest line that's kept has its whole chart, and lines that were left 
   minutes.go_back_to(0)
   hold_all(edit minutes, [(0, 1)])
   expect numbers(minutes) == [0, 1]
+}
+
+fn foreseen(sitting: Sitting) -> Foresight {
+  found = survey(sitting.rules, sitting.crowd.census(), sitting.answer(), 10_000)
+  :found(found?.reach else panic("it's small"))
+}
+
+test "the marked line comes back if it was left out before the futures were known" {
+  var minutes = Minutes(Sitting(:rumor, Turnout { horned: 1, others: 1 }, tail_race))
+  foresight = foreseen(minutes.sitting)
+  for _ in 0..300 { minutes.hold(Couple { first: 1, second: 0 }, :pending) }
+  expect minutes.listed(:pending).map(line => line.number()) == [0] + span(61, 300)
+  expect minutes.listed(foresight).map(line => line.number()) == [0, 1] + span(61, 300)
+
+  // The others that were held back are then let go.
+  minutes.hold(Couple { first: 1, second: 0 }, foresight)
+  expect minutes.lines.map(line => line.number()) == [0, 1] + span(62, 301)
+}
+
+// A slow model of the minutes. It keeps every couple that has met, and works out all else afresh.
+type Diary { start: Sitting, couples: List<Couple> = [], held: Size = 0, left_out: Size = 0 }
+
+// The sitting at the start, and after each meeting.
+fn Diary.sittings(self) -> List<Sitting> {
+  var sitting = @start, all: List<Sitting> = [@start]
+  for couple in @couples {
+    sitting.meet(couple)
+    all.push(sitting)
+  }
+
+  all
+}
+
+fn changes(sittings: [Sitting]) -> List<Int> {
+  span(1, sittings.size - 1)
+    .filter(at => sittings[at].crowd.bodies != sittings[at - 1].crowd.bodies)
+}
+
+// Returns whether the answer was ever lost, and whether any line was ever left out.
+fn compare_with_diary(start: Sitting, seed: Int) -> (Bool, Bool) {
+  in_reach = Model(start.rules, start.crowd.bodies).in_reach(start.answer())
+  var rng = random.new(seed), minutes = Minutes(start), diary = Diary { start }
+  var was_lost = false, was_long = false
+  (known, known_from) = (foreseen(start), rng.below(6))
+  for turn in 0..10 {
+    foresight = if turn >= known_from { known } else { Foresight.pending }
+    if rng.below(3) == 0 {
+      listed = minutes.listed(foresight)
+      diary.held = listed[rng.below(listed.size)].number()
+      minutes.go_back_to(diary.held)
+    } else {
+      diary.couples.truncate(diary.held)
+      diary.left_out = min(diary.left_out, changes(diary.sittings()).size)
+      for _ in 0..[1, 1, 2, 150][rng.below(4)] {
+        two = rng.sample(span(0, start.turnout.size() - 1), 2)
+        couple = Couple { first: two[0], second: two[1] }
+        diary.couples.push(couple)
+        minutes.hold(couple, foresight)
+      }
+
+      diary.held = diary.couples.size
+    }
+
+    sittings = diary.sittings()
+    is_open = sittings.map(it => in_reach.get(it.crowd.bodies) == true)
+    changed = changes(sittings)
+    diary.left_out = max(diary.left_out, changed.size - 240)
+    marked = changed.filter(at => turn >= known_from and is_open[at - 1] and not is_open[at])
+    recent = changed[diary.left_out..]
+    listed = minutes.listed(foresight)
+    expect minutes.sitting == sittings[diary.held]
+    expect listed.map(line => line.number())
+      == [0] + marked.filter(at => not recent.has(at)) + recent
+    expect listed.all(line => line.sitting == sittings[line.number()])
+    expect listed.filter(line => line.is_marked(foresight)).map(line => line.number()) == marked
+    expect match minutes.standing(foresight) {
+      :pending => turn < known_from
+      :in_reach => is_open[diary.held]
+      :lost(line) => marked == [line.number()] and line.number() <= diary.held
+      :hopeless => not is_open.has(true)
+      :tangled => false
+    }
+
+    was_lost = was_lost or not marked.is_empty()
+    was_long = was_long or diary.left_out > 0
+  }
+
+  (was_lost, was_long)
+}
+
+test "the minutes agree with a diary of every meeting, through goings back and a late survey" {
+  set_time_limit(3m)
+  var stories = Set<(Bool, Bool)>()
+  for seed in 0..150 {
+    start = if seed % 10 == 0 {
+      Sitting(:rumor, Turnout { horned: 1, others: 1 }, tail_race)
+    } else {
+      motion = [Motion.majority, :seconder][seed % 2]
+      Sitting(motion, Turnout { horned: 2, others: 2 }, drawn_rules(seed))
+    }
+
+    stories.add(compare_with_diary(start, seed))
+  }
+
+  expect stories.size == 4
 }

@@ -1,8 +1,13 @@
 #minutes:focus { outline: none; }
+.standing { min-height: 2.6em; color: var(--outcome); font-size: 0.9rem; font-weight: 600; line-height: 1.3; }
 
 /* A list keeps its height whatever is in it, so that nothing else moves. */
 .rows { height: 16.5rem; margin: 0; padding: 4px; overflow-y: auto; border-radius: 10px; background: var(--night); list-style: none; }
 .rows li { margin: 0; padding: 2px; }
+
+/* The marked line stays in sight above those that follow it. */
+.lines:has(.marked) { scroll-padding-top: 5rem; }
+.lines .marked { position: sticky; top: -4px; z-index: 1; background: var(--night); }
 
 .later :global(.meeting) { background: none; }
 .later :global(.meeting > *) { opacity: 0.6; }

@@ -3,9 +3,10 @@ import icons { Icon }
 import widgets/list_keys
 import ./meeting_view { MeetingRow }
 import ./minutes { Line }
+import ./outlook
 import ./square
 
-live lines = square.minutes.listed()
+live lines = square.minutes.listed(outlook.foresight)
 live current_place = square.minutes.current().place
 live previous_line = @lines.last_where(line => line.place < @current_place)
 live next_line = @lines.first_where(line => line.place > @current_place)
@@ -14,6 +15,7 @@ live left_out = @lines[@lines.size - 1].place + 1 - @lines.size
 pub view MinutesPanel() {
   <section class="panel" id="minutes" aria-label="The minutes" tabindex="-1">
     <header><h2>"The minutes"</h2></header>
+    <Standing/>
     <ol
       class="rows lines"
       aria-label="Meetings so far"
@@ -22,6 +24,7 @@ pub view MinutesPanel() {
     >
       for at, line in @lines key line.place {
         <li
+          class.marked={line.is_marked(outlook.foresight)}
           class.later={line.place > @current_place}
           class.after-gap={at > 0 and line.place > @lines[at - 1].place + 1}
         >
@@ -45,10 +48,34 @@ pub view MinutesPanel() {
   </section>
 }
 
+view Standing() {
+  standing = square.minutes.standing(outlook.foresight)
+
+  <p class="standing" role="status" data-outcome={tone(standing)}>
+    match standing {
+      :pending => "Working out whether the right answer is in reach…"
+      :in_reach => "The right answer is still in reach."
+      :lost(line) => {
+        at = line.meeting?.rule else panic("only a rule can change someone")
+        "The right answer was lost at meeting {line.number()}, by rule {at + 1}."
+      }
+      :hopeless => "These rules can never bring this crowd to the right answer."
+      :tangled => "Too many futures to tell."
+    }
+  </p>
+}
+
+table tone(standing: minutes.Standing) -> Str {
+  :in_reach             => "right"
+  :lost(_) or :hopeless => "wrong"
+  :pending or :tangled  => "unknown"
+}
+
 // Tab stops only at the current line, and the arrow keys reach the rest.
 view LineRow(line: Line, is_current: Bool) {
   <MeetingRow
     meeting={line.meeting}
+    mark={if line.is_marked(outlook.foresight) { "Lost here" } else { none }}
     id="line-{line.number()}"
     aria-current={is_current}
     tabindex={if is_current { 0 } else { -1 }}

@@ -1,6 +1,6 @@
 import test_tabs { BrowserTab, becomes_true, css, wait }
 import ./clerk
-import ./helpers { choose, color_at, open_paused, report, try_every_crowd }
+import ./helpers { choose, color_at, fidget, open_paused, report, store_rules, try_every_crowd }
 import ./motions { Motion }
 import ./rules { Role, Rule }
 
@@ -50,6 +50,13 @@ fn press_line(tab: BrowserTab, number: Int) { tab.click(css("#line-{number}")) }
 
 fn text_of(tab: BrowserTab, selector: Str) -> Text { tab.texts(css(selector)).join(" | ") }
 
+const in_reach = "The right answer is still in reach."
+const hopeless = "These rules can never bring this crowd to the right answer."
+
+fn standing(tab: BrowserTab) -> Text { text_of(tab, "#minutes [role=status]") }
+
+fn marked(tab: BrowserTab) -> List<Text> { titles(tab, "li:has(.mark)") }
+
 // A creature is wider and taller than the gaps between these points.
 fn picture(tab: BrowserTab) -> List<Text> {
   wait(400ms)
@@ -66,7 +73,7 @@ test "a line gives its meeting's number, its rule, and both bodies before and af
   expect tab.texts(css(".lines li")) == [
     "The start",
     "Meeting 2 Rule 1 horned to plain and hoofed to plain",
-    "Meeting 3 Rule 2 horned to horned, winged and plain to winged",
+    "Meeting 3 Rule 2 Lost here horned to horned, winged and plain to winged",
     "Meeting 4 Rule 1 horned, winged to winged and hoofed to plain",
   ]
   limbs = [1, 2, 3, 4].map(
@@ -92,6 +99,7 @@ test "going back restores the crowd and its figures, and Forward brings back the
   expect text_of(tab, ".uses") == "used 1 time | used 0 times | used 1 time"
   expect titles(tab, ".later") == titled(3, 4)
     and titles(tab, "[aria-current=true]") == titled(2, 2)
+  expect standing(tab) == in_reach and marked(tab) == titled(3, 3)
   expect picture(tab) != stall
 
   for _ in 0..2 { tab.click("Forward") }
@@ -164,4 +172,63 @@ test "the keyboard reaches every line, from one stop" {
   expect text_of(tab, ".meetings") == "2 meetings" and tab.is_focused(css("#line-2"))
   tab.press_in("Forward", "space")
   expect text_of(tab, ".meetings") == "3 meetings"
+}
+
+test "the meeting that loses the answer is marked at once, while the chart still says Debating" {
+  set_time_limit(2m)
+  tab = open_tie()
+  expect standing(tab) == in_reach
+  introduce(tab, "hoofed", "hoofed")
+  introduce(tab, "horned", "hoofed")
+  expect standing(tab) == in_reach and marked(tab).is_empty()
+  introduce(tab, "horned", "plain")
+  expect standing(tab) == "The right answer was lost at meeting 3, by rule 2."
+  expect marked(tab) == titled(3, 3) and text_of(tab, ".mood b") == "Debating."
+
+  // Only the sentence is announced.
+  expect tab.count(css("#minutes :is([role=status], [role=log], [role=alert], [aria-live])")) == 1
+  expect tab.count(css("[role=status] .lines")) == 0
+}
+
+test "a crowd of 24 is worked out while the square moves on, unless it has too many futures" {
+  set_time_limit(5m)
+  tab = open_crowd(:division, clerk.solution(:division), 12, 12)
+  expect becomes_true(2s, () => standing(tab) == in_reach)
+
+  landslide = open_crowd(:landslide, clerk.solution(:landslide), 12, 11)
+  landslide.click("More hoofed")
+  landslide.click("Skip 100 meetings")
+  expect standing(landslide) == "Working out whether the right answer is in reach…"
+  expect becomes_true(2s, () => standing(landslide) == "Too many futures to tell.")
+  expect titles(landslide).size > 10 and marked(landslide).is_empty()
+  press_line(landslide, 0)
+  expect text_of(landslide, ".legend li") == "12 hoofed | 12 horned"
+  expect standing(landslide) == "Too many futures to tell."
+}
+
+test "the same crowd and rules are worked out afresh for a motion with another answer" {
+  set_time_limit(2m)
+  tab = open_crowd(:seconder, fidget, 1, 8)
+  store_rules(tab, :lone_voice, fidget)
+  expect becomes_true(2s, () => standing(tab) == in_reach)
+  choose(tab, :lone_voice)
+  expect text_of(tab, ".stepper output") == "1 horned | 8 plain" and standing(tab) != in_reach
+  expect becomes_true(2s, () => standing(tab) == hopeless)
+}
+
+test "rules that passed get no mark, and going back leaves the pass, its stamp and Undo alone" {
+  set_time_limit(3m)
+  tab = open_crowd(:majority, [], 7, 5)
+  tab.click(css(".order-paper summary"))
+  tab.click("Replace my rules with the clerk's")
+  try_every_crowd(tab)
+  tab.click("Skip 100 meetings")
+  expect becomes_true(2s, () => standing(tab) == in_reach)
+  expect titles(tab).size > 5 and marked(tab).is_empty()
+
+  press_line(tab, 0)
+  expect text_of(tab, ".answer b") == "all wings" and report(tab)[0] == "Passed!"
+  expect text_of(tab, ".stamp") == "Passed with 3 rules" and tab.is_disabled("Redo")
+  tab.click("Undo")
+  expect tab.count(css(".sentence")) == 0 and tab.is_disabled("Undo")
 }

@@ -1,40 +1,56 @@
-// Whether the crowd in the square has come to an ending.
+// Whether the crowd in the square has come to an ending, and can still come to the right answer.
 import worker
-import ./census { Census }
-import ./judge { Ending, endings_ahead }
+import ./census { Census, Vote }
+import ./judge { Ending, Survey, endings_ahead }
+import ./reach { Foresight }
+import ./rules { Rule }
 import ./square
 import ./trial { census_limit }
 
-// The crowd's futures are searched after every change, so that search has to fit in a frame.
+// The crowd's futures may be searched after every change, so that search has to fit in a frame.
 const glance_limit = 400
 
-type Survey = pending | found(Map<Census, Ending>) | tangled
+// A survey starts from the opening census, so that one serves the whole sitting.
+data Question { rules: List<Rule>, opening: Census, answer: Vote }
 
-live rules = square.sitting.rules
-live opening = Census.of(square.sitting.crowd.at_start)
-live census = square.sitting.crowd.census()
-live glance = endings_ahead(@rules, @census, glance_limit)
+fn Question.survey(self, limit: Size) -> Survey? { judge.survey(@rules, @opening, @answer, limit) }
 
-var survey = Survey.pending
+live question = Question {
+  rules: square.sitting.rules,
+  opening: Census.of(square.sitting.crowd.at_start),
+  answer: square.sitting.answer(),
+}
 
-// This starts from the opening census, so that one search serves the whole sitting.
+live opening_glance = @question.survey(glance_limit)
+
+// A new sitting can hold meetings before the task restarts, so a survey is kept with its question.
+var surveyed: Question? = none
+var long_survey: Survey? = none
+
 task look_further {
-  run while @glance is none
-  restart on @rules, @opening
+  run while @opening_glance is none
+  restart on @question
 
-  @survey = :pending
-  (etiquette, start) = (copy @rules, copy @opening)
-  endings = (await worker.run(() => endings_ahead(etiquette, start, census_limit)))
-    else endings_ahead(etiquette, start, census_limit)
-  @survey = if endings is some(found) { :found(found) } else { :tangled }
+  asked = copy @question
+  found = (await worker.run(() => asked.survey(census_limit))) else asked.survey(census_limit)
+  @surveyed = asked
+  @long_survey = found
 }
 
-pub live ending: Ending? = if @glance is some(endings) {
-  endings.get(@census)
-} else if @survey is :found(endings) {
-  endings.get(@census)
-} else {
-  none
+live is_surveyed = @surveyed == @question
+live survey: Survey? = if @is_surveyed { @long_survey } else { @opening_glance }
+
+pub live foresight: Foresight = match @survey {
+  some(found) => :found(found.reach)
+  none => if @is_surveyed { :tangled } else { :pending }
 }
 
-pub live is_tangled = @glance is none and @survey is :tangled
+live census = square.sitting.crowd.census()
+live glance = endings_ahead(@question.rules, @census, glance_limit)
+
+pub live ending: Ending? = match @survey {
+  some(found) => found.endings.get(@census)
+  none => @glance?.get(@census)
+}
+
+pub live is_tangled = @foresight is :tangled and @glance is none

@@ -2,6 +2,7 @@
 import ./body { Pair }
 import ./census { Census, Vote }
 import ./futures { Futures }
+import ./meeting { Meeting }
 import ./rules { Rule }
 import ./settling { Run, all_vote, can_settle, has_settled, played }
 
@@ -44,6 +45,25 @@ pub fn Reach.is_open_to(self, census: Census) -> Bool {
   claim result == can_settle(@rules, census, @answer)
 
   @verdicts.get(census) else panic("the crowd can't come to this census")
+}
+
+// What's known so far of a crowd's futures.
+pub type Foresight = pending | found(Reach) | tangled
+
+pub fn Foresight.is_for(self, rules: [Rule], answer: Vote) -> Bool {
+  :found(reach) = self else return true
+  reach.rules == rules and reach.answer == answer
+}
+
+// Whether this meeting is known to lose the right answer.
+pub fn Foresight.marks(self, meeting: Meeting) -> Bool {
+  claim result
+    == (self is :found(reach)
+      and can_settle(reach.rules, meeting.before, reach.answer)
+      and not can_settle(reach.rules, meeting.after, reach.answer))
+
+  :found(reach) = self else return false
+  reach.is_open_to(meeting.before) and not reach.is_open_to(meeting.after)
 }
 
 // The search needn't be trusted, since the lemmas below prove that this check is enough.

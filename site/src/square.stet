@@ -3,6 +3,7 @@ import ./body { Body, Pair }
 import ./crowd { Couple }
 import ./minutes { Minutes }
 import ./motions { Turnout }
+import ./outlook
 import ./plaza { Plaza }
 import ./sitting { Sitting }
 import ./workbench
@@ -102,6 +103,7 @@ pub fn advance(seconds: F64) {
 fn hold(meetings: [Couple]) {
   for couple in meetings {
     if @minutes.has_later_lines() { @takes += 1 }
-    @minutes.hold(couple)
+    foresight = outlook.foresight
+    @minutes.hold(couple, foresight)
   }
 }
