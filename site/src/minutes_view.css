@@ -16,3 +16,8 @@
 .steps { display: flex; align-items: center; gap: 6px; min-height: 2.2rem; }
 .steps button { flex: none; border-color: var(--line); background: var(--raised); }
 .left-out { margin-left: auto; line-height: 1.1; text-align: end; }
+
+h3 { margin-right: auto; font-size: 1rem; font-weight: 500; }
+.next { height: 13rem; }
+.next:focus { outline: none; }
+.resting { display: grid; place-content: center; height: 100%; text-align: center; }

@@ -1,6 +1,7 @@
 // The minutes: what has happened to the crowd in the square, line by line.
 import icons { Icon }
 import widgets/list_keys
+import ./meeting { Meeting, is_left_to_chance, next_meetings }
 import ./meeting_view { MeetingRow }
 import ./minutes { Line }
 import ./outlook
@@ -45,6 +46,7 @@ pub view MinutesPanel() {
         }
       </p>
     </div>
+    <NextMeetings/>
   </section>
 }
 
@@ -86,6 +88,45 @@ view LineRow(line: Line, is_current: Bool) {
       <span class="note">" Rule {at + 1} "</span>
     } else {
       <b>"The start"</b>
+    }
+  </MeetingRow>
+}
+
+view NextMeetings() {
+  <header>
+    <h3>"Who could meet next"</h3>
+    if not square.is_mingling and square.is_expecting {
+      <span class="note">"Two are on their way…"</span>
+    }
+  </header>
+  <ul class="rows next" aria-label="Who could meet next" tabindex="-1">
+    if square.is_mingling {
+      <li class="note resting">"Pause the square to see who could meet next."</li>
+    } else {
+      for next in next_meetings(square.sitting.rules, square.sitting.crowd.census())
+          key next.arrived {
+        <li><NextRow next={next}/></li>
+      }
+    }
+  </ul>
+}
+
+// A button that's disabled outright would lose the focus while its two are on their way.
+view NextRow(next: Meeting) {
+  <MeetingRow
+    meeting={next}
+    mark={if outlook.foresight.marks(next) { "Would lose it" } else { none }}
+    aria-disabled={square.is_expecting}
+    on.click={square.arrange(next.arrived)}
+  >
+    if next.rule is some(at) {
+      <b>"Rule {at + 1} "</b>
+      if not next.changes_someone() { <span class="note">"changes nothing "</span> }
+    } else {
+      <b>"No rule fits "</b>
+    }
+    if is_left_to_chance(square.sitting.rules, next.arrived) {
+      <span class="note">"one of two ways "</span>
     }
   </MeetingRow>
 }

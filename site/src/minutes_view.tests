@@ -1,6 +1,8 @@
 import test_tabs { BrowserTab, becomes_true, css, wait }
 import ./clerk
-import ./helpers { choose, color_at, fidget, open_paused, report, store_rules, try_every_crowd }
+import ./helpers {
+  choose, color_at, fidget, open_paused, report, store_rules, tail_race, try_every_crowd,
+}
 import ./motions { Motion }
 import ./rules { Role, Rule }
 
@@ -56,6 +58,15 @@ const hopeless = "These rules can never bring this crowd to the right answer."
 fn standing(tab: BrowserTab) -> Text { text_of(tab, "#minutes [role=status]") }
 
 fn marked(tab: BrowserTab) -> List<Text> { titles(tab, "li:has(.mark)") }
+
+fn next(tab: BrowserTab) -> List<Text> { tab.texts(css(".next button")) }
+
+fn next_marks(tab: BrowserTab) -> Int { tab.count(css(".next .mark")) }
+
+fn press_next(tab: BrowserTab, showing: Str) {
+  tab.click(css(".next button", showing: showing))
+  wait(600ms)
+}
 
 // A creature is wider and taller than the gaps between these points.
 fn picture(tab: BrowserTab) -> List<Text> {
@@ -194,13 +205,14 @@ test "a crowd of 24 is worked out while the square moves on, unless it has too m
   set_time_limit(5m)
   tab = open_crowd(:division, clerk.solution(:division), 12, 12)
   expect becomes_true(2s, () => standing(tab) == in_reach)
+  expect next(tab).size == 3 and next_marks(tab) == 0
 
   landslide = open_crowd(:landslide, clerk.solution(:landslide), 12, 11)
   landslide.click("More hoofed")
   landslide.click("Skip 100 meetings")
   expect standing(landslide) == "Working out whether the right answer is in reach…"
   expect becomes_true(2s, () => standing(landslide) == "Too many futures to tell.")
-  expect titles(landslide).size > 10 and marked(landslide).is_empty()
+  expect titles(landslide).size > 10 and marked(landslide).is_empty() and next_marks(landslide) == 0
   press_line(landslide, 0)
   expect text_of(landslide, ".legend li") == "12 hoofed | 12 horned"
   expect standing(landslide) == "Too many futures to tell."
@@ -225,10 +237,74 @@ test "rules that passed get no mark, and going back leaves the pass, its stamp a
   tab.click("Skip 100 meetings")
   expect becomes_true(2s, () => standing(tab) == in_reach)
   expect titles(tab).size > 5 and marked(tab).is_empty()
+  expect not next(tab).is_empty() and next_marks(tab) == 0
 
   press_line(tab, 0)
   expect text_of(tab, ".answer b") == "all wings" and report(tab)[0] == "Passed!"
   expect text_of(tab, ".stamp") == "Passed with 3 rules" and tab.is_disabled("Redo")
   tab.click("Undo")
   expect tab.count(css(".sentence")) == 0 and tab.is_disabled("Undo")
+}
+
+test "a paused square lists who could meet next, and marks only what would lose the answer" {
+  set_time_limit(2m)
+  tab = open_tie()
+  expect next(tab) == [
+    "Rule 2 Would lose it horned to horned, winged and horned to horned, winged",
+    "Rule 1 horned to plain and hoofed to plain",
+    "Rule 3 changes nothing hoofed to hoofed and hoofed to hoofed",
+  ]
+  introduce(tab, "horned", "hoofed")
+  introduce(tab, "horned", "plain")
+  expect next(tab).size == 6 and next_marks(tab) == 0
+  introduce(tab, "horned, winged", "hoofed")
+  expect tab.texts(css(".next .heading")) == List.filled(3, "No rule fits")
+  tab.click("Play")
+  expect tab.texts(css(".next li")) == ["Pause the square to see who could meet next."]
+}
+
+test "pressing a next meeting after going back strikes out the later lines" {
+  set_time_limit(2m)
+  tab = open_tie()
+  stall_the_tie(tab)
+  press_line(tab, 2)
+  press_next(tab, "Rule 1")
+  expect tab.texts(css(".lines .heading")) == ["The start", "Meeting 2 Rule 1", "Meeting 3 Rule 1"]
+  expect tab.is_disabled("Forward") and text_of(tab, ".mood b") == "Agreed, and right."
+  expect text_of(tab, ".meetings") == "3 meetings" and tab.is_visible("Play")
+}
+
+test "a press holds one meeting, and no other can be pressed while it's under way" {
+  set_time_limit(2m)
+  tab = open_tie()
+  tab.click("1×")
+  tab.press_in(css(".next button", showing: "Rule 1"), "enter")
+  for key in ["enter", "shift+tab", "enter"] { tab.press(key) }
+  expect tab.count(css(".next [aria-disabled=true]")) == 3
+  wait(5s)
+  expect text_of(tab, ".meetings") == "1 meeting" and text_of(tab, ".lines .note") == "Rule 1"
+  expect tab.count(css(".next [aria-disabled=true]")) == 0
+}
+
+test "a pair is held the way round that's pressed, and the marked line outlasts 240 more" {
+  set_time_limit(3m)
+  tab = open_crowd(:rumor, tail_race, 1, 1)
+  expect next(tab) == [
+    "Rule 4 one of two ways Would lose it plain to tailed and horned to horned",
+    "Rule 4 one of two ways horned to horned, tailed and plain to plain",
+  ]
+  press_next(tab, "horned, tailed")
+  expect text_of(tab, ".legend li") == "1 horned, tailed | 1 plain" and standing(tab) == in_reach
+  tab.click("Back")
+
+  press_next(tab, "Would lose it")
+  for _ in 0..3 { tab.click("Skip 100 meetings") }
+  expect titles(tab) == ["The start", "Meeting 1"] + titled(62, 301) and marked(tab) == titled(1, 1)
+  expect standing(tab) == "The right answer was lost at meeting 1, by rule 4."
+  expect text_of(tab, ".left-out") == "60 earlier lines are left out."
+  press_line(tab, 1)
+  expect text_of(tab, ".legend li") == "1 tailed | 1 horned"
+    and text_of(tab, ".meetings") == "1 meeting"
+  tab.click("Forward")
+  expect text_of(tab, ".meetings") == "62 meetings"
 }

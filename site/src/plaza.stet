@@ -55,6 +55,11 @@ pub fn Plaza.encounter_of(self, creature: Size) -> Encounter? {
   @encounters.first_where(it => it.couple.first == creature or it.couple.second == creature)
 }
 
+// Whether any couple has been asked to meet or has set out to, and hasn't met yet.
+pub fn Plaza.is_expecting(self) -> Bool {
+  not @requests.is_empty() or @encounters.any(it => it.progress is none)
+}
+
 // Moves time on, and returns the couples that have just met.
 pub fn Plaza.advance(edit self, seconds: F64, is_mingling: Bool) -> List<Couple> {
   if @requests.first() is some(couple) {

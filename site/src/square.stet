@@ -30,6 +30,8 @@ pub var pace = 1
 // The creature that the player is about to introduce to another.
 pub var picked: Size? = none
 
+pub live is_expecting = @plaza.is_expecting()
+
 // The crowd lives by the rules that are on the workbench, and each creature has one walker.
 tested claim @sitting.motion == workbench.motion and @sitting.rules == workbench.etiquette
 tested claim @plaza.walkers.size == @sitting.crowd.bodies.size
@@ -89,6 +91,13 @@ pub fn pick(creature: Size?) {
 pub fn pick_one_with(body: Body) {
   bodies = @sitting.crowd.bodies
   pick(@plaza.everyone().first_where(creature => bodies[creature] == body and @picked != creature))
+}
+
+// Until a meeting that's under way has been held, there's no telling what bodies the two would bring.
+pub fn arrange(pair: Pair) {
+  if @is_expecting { return }
+  @picked = none
+  @plaza.introduce(@sitting.crowd.cast(@sitting.rules, [pair])[0])
 }
 
 pub fn advance(seconds: F64) {
