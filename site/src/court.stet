@@ -45,3 +45,10 @@ pub fn watch(turnout: Turnout) {
   if not square.is_mingling { square.pause_or_play() }
   Window.scroll_into_view("square")
 }
+
+pub fn read_what_went_wrong(turnout: Turnout) {
+  some(:flawed(_, route)) = @hearing?.verdict_on(turnout) else return
+  square.reenact(turnout, route)
+  Window.focus("minutes")
+  Window.scroll_to("minutes")
+}

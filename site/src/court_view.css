@@ -3,6 +3,7 @@
 .report { display: grid; justify-items: start; gap: 6px; font-size: 0.85rem; line-height: 1.35; }
 .report h3 { color: var(--outcome, var(--text)); font-size: 1.35rem; }
 .report button { border-color: var(--line); background: var(--raised); }
+.post-mortem { display: flex; flex-wrap: wrap; gap: 6px; }
 
 .seating { display: grid; flex: 1 1 210px; grid-template-columns: auto 1fr; max-width: 340px; line-height: 1; text-align: center; }
 .upright { writing-mode: vertical-rl; rotate: 180deg; }

@@ -96,9 +96,14 @@ view NotPassed(trial: Trial) {
     <p>
       "{flaws.size} of the {trial.findings.size} crowds tried can go wrong, starting with {crowd_name(smallest.turnout)}."
     </p>
-    <button class="small" on.click={court.watch(smallest.turnout)}>
-      <Icon name={icons.eye}/>"Watch it go wrong"
-    </button>
+    <div class="post-mortem">
+      <button class="small" on.click={court.watch(smallest.turnout)}>
+        <Icon name={icons.eye}/>"Watch it go wrong"
+      </button>
+      <button class="small" on.click={court.read_what_went_wrong(smallest.turnout)}>
+        <Icon name={icons.scroll_text}/>"Read what went wrong"
+      </button>
+    </div>
   } else {
     <h3>"No verdict"</h3>
     <p>

@@ -1,3 +1,4 @@
+#minutes { scroll-margin-top: 10px; }
 #minutes:focus { outline: none; }
 .standing { min-height: 2.6em; color: var(--outcome); font-size: 0.9rem; font-weight: 600; line-height: 1.3; }
 

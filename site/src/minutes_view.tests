@@ -308,3 +308,35 @@ test "a pair is held the way round that's pressed, and the marked line outlasts 
   tab.click("Forward")
   expect text_of(tab, ".meetings") == "62 meetings"
 }
+
+test "reading what went wrong brings up the minutes of the whole replay, and leaves the trial" {
+  set_time_limit(2m)
+  tab = open_paused(:rumor, clerk.draft(:rumor))
+  tab.resize(each(390, 1366), 800)
+  try_every_crowd(tab)
+  tab.click("Play")
+  tab.press_in("Read what went wrong", "enter")
+  wait(3s)
+  panel = tab.bounding_box(css("#minutes"))
+  expect 0.0 <= panel.y <= 800.0 - panel.height and tab.is_focused(css("#minutes"))
+  expect tab.is_visible("Play") and text_of(tab, ".stepper output") == "1 horned | 1 plain"
+  expect text_of(tab, ".meetings") == "1 meeting" and standing(tab) == hopeless
+  expect tab.texts(css(".lines li"))
+    == ["The start", "Meeting 1 Rule 1 plain to winged and horned to horned"]
+  expect tab.texts(css(".next .heading")) == ["Rule 1 changes nothing"]
+
+  press_line(tab, 0)
+  expect report(tab)[0] == "Not passed"
+  tab.click("Add a rule")
+  expect titles(tab) == ["The start"]
+}
+
+test "reading a replay that had a chance shows where it was lost" {
+  set_time_limit(2m)
+  tab = open_paused(:majority, clerk.solution(:division))
+  try_every_crowd(tab)
+  tab.click("Read what went wrong")
+  expect text_of(tab, ".stepper output") == "2 horned | 2 hoofed"
+  expect standing(tab) == "The right answer was lost at meeting 1, by rule 2."
+  expect titles(tab) == ["The start"] + titled(1, 3) and text_of(tab, ".mood b") == "Stalled."
+}

@@ -53,6 +53,13 @@ pub fn convene(turnout: Turnout, route: [Pair] = []) {
   @takes += 1
 }
 
+// Holds all of the meetings in `route` at once, and pauses at their end.
+pub fn reenact(turnout: Turnout, route: [Pair]) {
+  convene(turnout, route: route)
+  @is_mingling = false
+  hold(@plaza.skip(route.size))
+}
+
 pub fn start_over() { convene(copy @sitting.turnout) }
 
 pub fn set_pace(chosen: Int) { @pace = chosen }
