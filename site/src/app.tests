@@ -47,3 +47,20 @@ test "pressing things at random breaks nothing" {
   tab = open_with(:majority, clerk.solution(:majority))
   tab.run_random_steps(80)
 }
+
+test "at 1366 by 800, the square, the first rule and the trial's button are on the first screen" {
+  tab = open_with(:majority, clerk.solution(:majority))
+  tab.resize(1366, 800)
+  for target in [css("#square"), css(".rule"), "Try every crowd"] {
+    box = tab.bounding_boxes(target)[0]
+    expect box.y >= 0.0 and box.y + box.height <= 800.0
+  }
+}
+
+test "the help explains the minutes" {
+  tab = open_tab("/")
+  tab.click("How to play")
+  for words in ["the minutes", "Back and Forward", "who could meet next", "Read what went wrong"] {
+    expect tab.has_text(role(:dialog), words)
+  }
+}

@@ -1,4 +1,4 @@
-.help { width: min(40rem, 100vw - 20px); border: 1px solid var(--line); background: var(--panel); color: var(--text); }
+.help { width: min(50rem, 100vw - 20px); border: 1px solid var(--line); background: var(--panel); color: var(--text); }
 .help[open] { display: grid; gap: 14px; }
 .help > * { margin: 0; }
 p { color: var(--text); }

@@ -73,6 +73,14 @@ pub view Help() {
       <b>"Go to trial. "</b>
       "It follows every order in which crowds of up to {largest_crowd} could meet. They may dither for as long as they like, but must end up unanimous, right about who came, and stay so."
     </p>
+    <p>
+      <b>"Read the minutes. "</b>
+      "They have a line for each meeting that changed someone, and flag the one after which no meetings could bring everyone to the right answer for good. Press a line, or Back and Forward, to put the crowd as it was then. The arrow keys move between lines. Later lines stay until a new meeting is held."
+    </p>
+    <p>
+      <b>"Try another way. "</b>
+      "While the square is paused, the minutes list who could meet next, and flag each meeting that would lose the right answer. Press one to hold it. After a failed trial, “Read what went wrong” puts that crowd's whole story in the minutes."
+    </p>
     <shortcuts.Sheet commands={commands}/>
     <button class="primary" on.click={@is_open = false}>"To the square"</button>
   </dialog.Dialog>

@@ -16,3 +16,8 @@
 .meeting.marked { box-shadow: inset 3px 0 var(--bad); background: #3a1830; }
 .mark { display: flex; align-items: center; gap: 3px; color: var(--bad); font-size: 0.72rem; font-weight: 600; }
 .mark :global(svg) { flex: none; width: 12px; height: 12px; }
+
+@media (max-width: 440px) {
+  .meeting { grid-template-columns: minmax(0, 1fr); gap: 0; padding-block: 4px; }
+  .heading { display: flex; flex-wrap: wrap; align-items: baseline; gap: 0 8px; }
+}

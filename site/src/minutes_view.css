@@ -8,6 +8,7 @@
 
 /* The marked line stays in sight above those that follow it. */
 .lines:has(.marked) { scroll-padding-top: 5rem; }
+@media (max-width: 440px) { .lines:has(.marked) { scroll-padding-top: 7rem; } }
 .lines .marked { position: sticky; top: -4px; z-index: 1; background: var(--night); }
 
 .later :global(.meeting) { background: none; }

@@ -340,3 +340,20 @@ test "reading a replay that had a chance shows where it was lost" {
   expect standing(tab) == "The right answer was lost at meeting 1, by rule 2."
   expect titles(tab) == ["The start"] + titled(1, 3) and text_of(tab, ".mood b") == "Stalled."
 }
+
+test "the minutes fit a phone, and new lines move no panel" {
+  set_time_limit(3m)
+
+  // The crowd keeps to two body types, so the chart's legend stays as it is.
+  all_but_horn = Role(grows: [:hoof, :tail, :wing])
+  flap = Role(has: [:wing], sheds: [:wing])
+  tab = open_crowd(:rumor, [Rule(flap, flap), Rule(all_but_horn, all_but_horn)], 1, 1)
+  for width in [320, 450, 1366] {
+    tab.resize(width, 800)
+    tab.click("Start over")
+    panels = tab.bounding_boxes(css("main section"))
+    for _ in 0..3 { tab.click("Skip 100 meetings") }
+    expect tab.bounding_boxes(css("main section")) == panels and titles(tab).size == 241
+    expect not tab.overflows_horizontally(css("html, .rows, .meeting, .steps"))
+  }
+}
