@@ -6,11 +6,6 @@
 .rows { height: 16.5rem; margin: 0; padding: 4px; overflow-y: auto; border-radius: 10px; background: var(--night); list-style: none; }
 .rows li { margin: 0; padding: 2px; }
 
-/* The marked line stays in sight above those that follow it. */
-.lines:has(.marked) { scroll-padding-top: 5rem; }
-@media (max-width: 440px) { .lines:has(.marked) { scroll-padding-top: 7rem; } }
-.lines .marked { position: sticky; top: -4px; z-index: 1; background: var(--night); }
-
 .later :global(.meeting) { background: none; }
 .later :global(.meeting > *) { opacity: 0.6; }
 .after-gap::before { content: "⋮" / ""; display: block; color: var(--quiet); text-align: center; }
@@ -21,5 +16,5 @@
 
 h3 { margin-right: auto; font-size: 1rem; font-weight: 500; }
 .next { height: 13rem; }
-.next:focus { outline: none; }
+.rows:focus { outline: none; }
 .resting { display: grid; place-content: center; height: 100%; text-align: center; }

@@ -19,15 +19,17 @@ pub view MinutesPanel() {
     <Standing/>
     <ol
       class="rows lines"
+      id="lines"
+      tabindex="-1"
       aria-label="Meetings so far"
       follow={square.takes}
-      on.keydown={move_focus(event)}
     >
-      for at, line in @lines key line.place {
+      // Drawing all of the lines would slow the square down.
+      for at, line in @lines key line.number() row_height 64 {
         <li
-          class.marked={line.is_marked(outlook.foresight)}
           class.later={line.place > @current_place}
           class.after-gap={at > 0 and line.place > @lines[at - 1].place + 1}
+          on.keydown={move_focus(event, at)}
         >
           <LineRow line={line} is_current={line.place == @current_place}/>
         </li>
@@ -134,14 +136,13 @@ view NextRow(next: Meeting) {
 fn move_to(line: Line?) {
   number = line?.number() else return
   square.go_back_to(number)
-  Window.scroll_into_view("line-{number}")
+  Window.reveal_row("lines", "{number}")
 }
 
-fn move_focus(key: KeyEvent) {
+fn move_focus(key: KeyEvent, from: Size) {
   move = list_keys.move_for(key.key, :column) else return
   key.prevent_default()
-  rows = Window.find("#minutes .lines button", "id")
-  focused = rows.find_where(((_, has_focus)) => has_focus)
-  at = list_keys.item_after(move, focused, rows.size, :stop, _ => true) else return
-  Window.focus(rows[at].0)
+  at = list_keys.item_after(move, from, @lines.size, :stop, _ => true) else return
+  Window.reveal_row("lines", "{@lines[at].number()}")
+  Window.focus("line-{@lines[at].number()}")
 }

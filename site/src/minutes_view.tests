@@ -48,6 +48,30 @@ fn titled(from: Int, to: Int) -> List<Text> {
   List.filled_by(to + 1 - from, at => "Meeting {from + at}")
 }
 
+// Only the lines near those in sight are drawn, but each is told how many there are.
+fn line_count(tab: BrowserTab) -> Int? {
+  tab.attribute(css(".lines li:has([aria-current=true])"), "aria-setsize")?.to_int()
+}
+
+// Reads the list by scrolling from its end to its start.
+fn every_title(tab: BrowserTab, kind: Str = "li") -> List<Text> {
+  tab.scroll_by(css(".lines"), 0, 100_000)
+  var seen = Set<Text>()
+  for _ in 0..100 {
+    wait(200ms)
+    for title in titles(tab, kind).reversed() { seen.add(title) }
+    if tab.count(css("#line-0")) == 1 { return seen.keys().reversed() }
+    tab.scroll_by(css(".lines"), 0, -400)
+  }
+
+  panic("the list never came to its start")
+}
+
+fn is_in_sight(tab: BrowserTab, number: Int) -> Bool {
+  (line, list) = (tab.bounding_box(css("#line-{number}")), tab.bounding_box(css(".lines")))
+  list.y - 1.0 <= line.y <= list.y + list.height - line.height + 1.0
+}
+
 fn press_line(tab: BrowserTab, number: Int) { tab.click(css("#line-{number}")) }
 
 fn text_of(tab: BrowserTab, selector: Str) -> Text { tab.texts(css(selector)).join(" | ") }
@@ -137,19 +161,22 @@ test "the list follows the latest line, says what's left out, and takes the char
   set_time_limit(3m)
   tab = open_crowd(:rumor, wag, 1, 1)
   for _ in 0..2 { tab.click("Skip 100 meetings") }
-  expect titles(tab).size == 201 and text_of(tab, ".left-out") == ""
+  expect line_count(tab) == 201 and text_of(tab, ".left-out") == ""
   tab.click("Skip 100 meetings")
-  expect titles(tab) == ["The start"] + titled(61, 300)
+  expect line_count(tab) == 241 and is_in_sight(tab, 300)
   expect text_of(tab, ".left-out") == "60 earlier lines are left out."
-  expect tab.bounding_box(css("#line-300")).overlaps(tab.bounding_box(css(".lines")))
+  for _ in 0..6 { tab.click("Back") }
+  expect text_of(tab, ".meetings") == "294 meetings" and is_in_sight(tab, 294)
 
+  tab.press_in(css("#line-294"), "home")
+  expect tab.is_focused(css("#line-0")) and titles(tab)[..4] == ["The start"] + titled(61, 63)
   press_line(tab, 61)
   expect text_of(tab, ".axis span") == "meeting 0 | pale bands are winged | 61"
   tab.click("Back")
   expect text_of(tab, ".meetings") == "0 meetings"
   tab.click("Skip 100 meetings")
-  expect titles(tab) == ["The start"] + titled(1, 100) and text_of(tab, ".left-out") == ""
-  expect tab.bounding_box(css("#line-100")).overlaps(tab.bounding_box(css(".lines")))
+  expect line_count(tab) == 101 and text_of(tab, ".left-out") == ""
+  expect is_in_sight(tab, 100)
 }
 
 type Restart = button | count | rule | seat | motion | reload
@@ -159,7 +186,7 @@ test "whatever starts the square over clears the minutes" {
   tab = open_paused(:rumor, wag)
   for restart in Restart.all {
     tab.click("Skip 100 meetings")
-    expect titles(tab).size > 100
+    expect line_count(tab) is some(101..=241)
     match restart {
       :button => tab.click("Start over")
       :count => tab.click("More plain")
@@ -212,7 +239,8 @@ test "a crowd of 24 is worked out while the square moves on, unless it has too m
   landslide.click("Skip 100 meetings")
   expect standing(landslide) == "Working out whether the right answer is in reach…"
   expect becomes_true(2s, () => standing(landslide) == "Too many futures to tell.")
-  expect titles(landslide).size > 10 and marked(landslide).is_empty() and next_marks(landslide) == 0
+  expect every_title(landslide).size > 10 and every_title(landslide, "li:has(.mark)").is_empty()
+  expect next_marks(landslide) == 0
   press_line(landslide, 0)
   expect text_of(landslide, ".legend li") == "12 hoofed | 12 horned"
   expect standing(landslide) == "Too many futures to tell."
@@ -236,7 +264,7 @@ test "rules that passed get no mark, and going back leaves the pass, its stamp a
   try_every_crowd(tab)
   tab.click("Skip 100 meetings")
   expect becomes_true(2s, () => standing(tab) == in_reach)
-  expect titles(tab).size > 5 and marked(tab).is_empty()
+  expect every_title(tab).size > 5 and every_title(tab, "li:has(.mark)").is_empty()
   expect not next(tab).is_empty() and next_marks(tab) == 0
 
   press_line(tab, 0)
@@ -299,7 +327,8 @@ test "a pair is held the way round that's pressed, and the marked line outlasts 
 
   press_next(tab, "Would lose it")
   for _ in 0..3 { tab.click("Skip 100 meetings") }
-  expect titles(tab) == ["The start", "Meeting 1"] + titled(62, 301) and marked(tab) == titled(1, 1)
+  expect every_title(tab) == ["The start", "Meeting 1"] + titled(62, 301)
+  expect marked(tab) == titled(1, 1)
   expect standing(tab) == "The right answer was lost at meeting 1, by rule 4."
   expect text_of(tab, ".left-out") == "60 earlier lines are left out."
   press_line(tab, 1)
@@ -353,7 +382,7 @@ test "the minutes fit a phone, and new lines move no panel" {
     tab.click("Start over")
     panels = tab.bounding_boxes(css("main section"))
     for _ in 0..3 { tab.click("Skip 100 meetings") }
-    expect tab.bounding_boxes(css("main section")) == panels and titles(tab).size == 241
+    expect tab.bounding_boxes(css("main section")) == panels and line_count(tab) == 241
     expect not tab.overflows_horizontally(css("html, .rows, .meeting, .steps"))
   }
 }
