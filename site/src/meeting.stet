@@ -36,16 +36,47 @@ pub fn is_left_to_chance(rules: [Rule], pair: Pair) -> Bool {
 
 // Each pair of body types that could meet, once, or both ways round if that changes the result.
 pub fn next_meetings(rules: [Rule], census: Census) -> List<Meeting> {
-  bodies = census.bodies()
-  var pairs = List<Pair>()
-  for at, first in bodies {
-    for second in bodies[at..] {
-      pair = Pair { first, second }
-      if not census.can_meet(pair) { continue }
-      pairs.push(pair)
-      if is_left_to_chance(rules, pair) { pairs.push(pair.swapped()) }
+  claim every meeting in result {
+    census.can_meet(meeting.arrived) and meeting == Meeting(rules, census, meeting.arrived)
+  }
+
+  // Whatever two creatures could do to each other is there, one way round or the other.
+  claim every pair: Pair {
+    if census.can_meet(pair) {
+      any meeting in result { meeting.stands_for(rules, pair) }
     }
   }
 
-  pairs.map(pair => Meeting(rules, census, pair))
+  bodies = census.bodies()
+  ordered = bodies.flat_map(first => bodies.map(second => Pair { first, second }))
+  pairs = ordered.flat_map(pair => ways(rules, pair))
+  meetings = pairs.filter(pair => census.can_meet(pair)).map(pair => Meeting(rules, census, pair))
+  prove every pair: Pair {
+    if census.can_meet(pair) {
+      any meeting in meetings { meeting.stands_for(rules, pair) }
+    }
+  } by {
+    lower = if pair.first.number() <= pair.second.number() { pair } else { pair.swapped() }
+    listed = if is_left_to_chance(rules, lower) { pair } else { lower }
+    prove bodies.has(lower.first) and bodies.has(lower.second)
+    prove bodies.map(second => Pair { first: lower.first, second }).has(lower)
+    prove ordered.has(lower)
+    prove ways(rules, lower).has(listed)
+    prove pairs.has(listed)
+    prove census.can_meet(listed)
+    prove meetings.has(Meeting(rules, census, listed))
+    prove Meeting(rules, census, listed).stands_for(rules, pair)
+  }
+
+  meetings
+}
+
+// The two orders of a pair are dealt with together, where the lower body is first.
+fn ways(rules: [Rule], pair: Pair) -> List<Pair> {
+  if pair.first.number() > pair.second.number() { return [] }
+  if is_left_to_chance(rules, pair) { [pair, pair.swapped()] } else { [pair] }
+}
+
+spec fn Meeting.stands_for(self, rules: [Rule], pair: Pair) -> Bool {
+  @arrived == pair or (@arrived == pair.swapped() and @parted == outcome(rules, pair).swapped())
 }

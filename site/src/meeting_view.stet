@@ -9,7 +9,9 @@ pub view MeetingRow(meeting: Meeting?, mark: Str?, children: view(), ...button) 
   <button class="plain meeting" class.marked={mark is not none} ...>
     <span class="heading">
       children()
-      if mark is some(words) { <span class="mark"><Icon name={icons.flag}/>"{words} "</span> }
+      if mark is some(words) {
+        <span class="mark"><Icon name={icons.flag}/>"{words} "</span>
+      }
     </span>
     if meeting is some(held) {
       <span class="bodies">

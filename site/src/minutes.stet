@@ -3,6 +3,7 @@ import ./census { Census }
 import ./crowd { Couple }
 import ./meeting { Meeting }
 import ./reach { Foresight }
+import ./settling { always_settles, can_settle }
 import ./sitting { Sitting }
 
 pub const recent_lines = 240
@@ -18,11 +19,19 @@ pub data Line {
 // The meeting's number, as the square counts it.
 pub fn Line.number(self) -> Int { @sitting.meetings }
 
+spec fn Line.has_mark(self, foresight: Foresight) -> Bool {
+  @meeting is some(meeting) and foresight.is_lost_by(meeting)
+}
+
 pub fn Line.is_marked(self, foresight: Foresight) -> Bool {
+  claim result == @has_mark(foresight)
+
   @meeting is some(meeting) and foresight.marks(meeting)
 }
 
 fn Line.stays(self, last_old_place: Int, foresight: Foresight) -> Bool {
+  claim result == (@place == 0 or @place > last_old_place or @has_mark(foresight))
+
   @place == 0 or @place > last_old_place or @is_marked(foresight)
 }
 
@@ -35,8 +44,36 @@ pub type Minutes {
   // The lines up to this place are no longer recent.
   last_old_place: Int = 0,
 }
+  // Whichever line it goes back to, the crowd has the same rules and the same starting counts.
+  claim every line in @lines { is_same_case(line.sitting, @sitting) }
+  claim every line in @lines { is_true(line) }
+  claim are_in_order(@lines)
+
+spec fn are_in_order(lines: [Line]) -> Bool {
+  every later in 0..lines.size {
+    every earlier in 0..later { lines[earlier].number() < lines[later].number() }
+  }
+}
+
+spec fn is_same_case(one: Sitting, other: Sitting) -> Bool {
+  one.motion == other.motion and one.turnout == other.turnout and one.rules == other.rules
+}
+
+spec fn is_true(line: Line) -> Bool {
+  match line.meeting {
+    some(meeting) => meeting.after == line.sitting.crowd.census()
+    none => line.sitting.crowd.bodies == line.sitting.crowd.at_start
+  }
+}
+
+spec fn is_in_reach(sitting: Sitting, census: Census) -> Bool {
+  can_settle(sitting.rules, census, sitting.motion.answer(sitting.turnout))
+}
 
 pub fn Minutes.new(sitting: Sitting) -> Minutes {
+  require sitting.crowd.bodies == sitting.crowd.at_start
+  claim result.sitting == sitting and result.lines == [Line { place: 0, meeting: none, sitting }]
+
   Minutes { sitting, lines: [Line { place: 0, meeting: none, sitting }] }
 }
 
@@ -49,12 +86,47 @@ pub fn Minutes.has_later_lines(self) -> Bool { @lines.last()?.place != @current(
 
 pub fn Minutes.listed(self, foresight: Foresight) -> List<Line> {
   require foresight.is_for(@sitting.rules, @sitting.answer())
+  claim every line in result { @lines.has(line) }
+  claim every line in @lines {
+    if line.place == 0 or line.has_mark(foresight) { result.has(line) }
+  }
+
+  // A line is marked exactly when the right answer was in reach before that meeting and not after.
+  claim every line in result {
+    line.has_mark(foresight)
+      == (foresight is :found(_)
+        and line.meeting is some(meeting)
+        and is_in_reach(@sitting, meeting.before)
+        and not is_in_reach(@sitting, line.sitting.crowd.census()))
+  }
+
+  // Rules that get this crowd right, as they must to pass, are never blamed.
+  claim if always_settles(@sitting.rules, Census.of(@sitting.crowd.at_start), @sitting.answer()) {
+    every line in result { not line.has_mark(foresight) }
+  }
+
+  prove every line in @lines {
+    if always_settles(@sitting.rules, line.sitting.crowd.census(), @sitting.answer()) {
+      is_in_reach(@sitting, line.sitting.crowd.census())
+    }
+  } by {
+    settling.can_settle_now(@sitting.rules, line.sitting.crowd.census(), @sitting.answer())
+  }
 
   @lines.filter(line => line.stays(@last_old_place, foresight))
 }
 
 pub fn Minutes.standing(self, foresight: Foresight) -> Standing {
   require foresight.is_for(@sitting.rules, @sitting.answer())
+  spec is_open = is_in_reach(@sitting, @sitting.crowd.census())
+  spec was_open = is_in_reach(@sitting, Census.of(@sitting.crowd.at_start))
+  claim match result {
+    :pending => foresight is :pending
+    :tangled => foresight is :tangled
+    :in_reach => foresight is :found(_) and is_open
+    :hopeless => foresight is :found(_) and not is_open and not was_open
+    :lost(line) => was_open and not is_open and @lines.has(line) and line.has_mark(foresight)
+  }
 
   match foresight {
     :pending => :pending
@@ -68,6 +140,14 @@ pub fn Minutes.standing(self, foresight: Foresight) -> Standing {
 }
 
 pub fn Minutes.go_back_to(edit self, number: Int) {
+  claim @sitting.meetings == number
+  claim every line in @lines {
+    if line.number() == number { @sitting == line.sitting }
+  }
+
+  claim @sitting.answer() == old @sitting.answer() and @sitting.rules == old @sitting.rules
+  claim @lines == old @lines and @last_old_place == old @last_old_place
+
   line = @lines.first_where(it => it.number() == number) else panic("no such line is kept")
   @sitting = line.sitting
 }
@@ -75,6 +155,31 @@ pub fn Minutes.go_back_to(edit self, number: Int) {
 // Any meeting strikes out the later lines, even one that changes nobody.
 pub fn Minutes.hold(edit self, couple: Couple, foresight: Foresight) {
   require foresight.is_for(@sitting.rules, @sitting.answer())
+  spec was = old @sitting
+  claim @sitting == met(was, couple)
+
+  // A meeting that changes someone gets a line, which has the sitting just as it now is.
+  claim if @sitting.crowd.bodies != was.crowd.bodies {
+    any line in @lines {
+      line.sitting == @sitting
+        and line.meeting
+          == Meeting(was.rules, was.crowd.census(), was.crowd.pair(couple.first, couple.second))
+    }
+  }
+
+  // No other line is added or rewritten, and the later ones are gone.
+  claim every line in @lines {
+    ((old @lines).has(line) and line.number() <= was.meetings)
+      or (line.sitting == @sitting and @sitting.crowd.bodies != was.crowd.bodies)
+  }
+
+  // Of the rest, the start and the marked line stay, as does any that may yet be marked.
+  claim every line in old @lines {
+    if line.number() <= was.meetings
+        and (line.place == 0 or line.has_mark(foresight) or foresight is :pending) {
+      @lines.has(line)
+    }
+  }
 
   (place, held) = (@current().place, @sitting.meetings)
   @lines.retain(line => line.number() <= held)
@@ -89,5 +194,24 @@ pub fn Minutes.hold(edit self, couple: Couple, foresight: Foresight) {
   @last_old_place = last_old_place
 
   // Until the futures are known, any old line may turn out to be the marked one.
-  if foresight is not :pending { @lines.retain(line => line.stays(last_old_place, foresight)) }
+  if foresight is not :pending { let_go(edit @lines, last_old_place, foresight) }
+}
+
+fn let_go(edit lines: List<Line>, last_old_place: Int, foresight: Foresight) {
+  proved require are_in_order(lines)
+  claim are_in_order(lines)
+  claim every line in lines { (old lines).has(line) }
+  claim every line in old lines {
+    if line.place == 0 or line.place > last_old_place or line.has_mark(foresight) {
+      lines.has(line)
+    }
+  }
+
+  lines.retain(line => line.stays(last_old_place, foresight))
+}
+
+// The sitting after this meeting, for a claim to name.
+fn met(take sitting: Sitting, couple: Couple) -> Sitting {
+  sitting.meet(couple)
+  sitting
 }

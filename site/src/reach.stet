@@ -4,7 +4,7 @@ import ./census { Census, Vote }
 import ./futures { Futures }
 import ./meeting { Meeting }
 import ./rules { Rule }
-import ./settling { Run, all_vote, can_settle, has_settled, played }
+import ./settling { Run, all_vote, always_settles, can_settle, has_settled, played }
 
 pub type Reach {
   pub readonly rules: List<Rule>,
@@ -55,14 +55,26 @@ pub fn Foresight.is_for(self, rules: [Rule], answer: Vote) -> Bool {
   reach.rules == rules and reach.answer == answer
 }
 
-// Whether this meeting is known to lose the right answer.
+// The right answer is known to be in reach before this meeting, and not after it.
+pub spec fn Foresight.is_lost_by(self, meeting: Meeting) -> Bool {
+  self is :found(reach)
+    and can_settle(reach.rules, meeting.before, reach.answer)
+    and not can_settle(reach.rules, meeting.after, reach.answer)
+}
+
 pub fn Foresight.marks(self, meeting: Meeting) -> Bool {
-  claim result
-    == (self is :found(reach)
-      and can_settle(reach.rules, meeting.before, reach.answer)
-      and not can_settle(reach.rules, meeting.after, reach.answer))
+  claim result == @is_lost_by(meeting)
+
+  // Rules that get a crowd right are never blamed for any meeting that it could hold.
+  claim if self is :found(reach)
+      and meeting == Meeting(reach.rules, meeting.before, meeting.arrived)
+      and always_settles(reach.rules, meeting.before, reach.answer) {
+    not result
+  }
 
   :found(reach) = self else return false
+  proof settling.still_settles(reach.rules, meeting.before, reach.answer, meeting.arrived)
+  proof settling.can_settle_now(reach.rules, meeting.after, reach.answer)
   reach.is_open_to(meeting.before) and not reach.is_open_to(meeting.after)
 }
 

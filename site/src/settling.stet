@@ -54,6 +54,13 @@ pub proof fn still_settles(rules: [Rule], census: Census, answer: Vote, pair: Pa
   }
 }
 
+pub proof fn can_settle_now(rules: [Rule], census: Census, answer: Vote) {
+  claim if always_settles(rules, census, answer) { can_settle(rules, census, answer) }
+
+  no_run = Run { meetings: [] }
+  prove played(rules, census, no_run.meetings) == census
+}
+
 // Checks a claimed distance from each census to a settled one. Whatever found the distances needn't
 // be trusted, since `downhill_settles` proves that this check is enough.
 pub fn leads_downhill(futures: Futures, distances: [Size], answer: Vote) -> Bool {

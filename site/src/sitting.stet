@@ -75,6 +75,7 @@ pub fn Sitting.meet(edit self, couple: Couple) {
   claim @answer() == old @answer()
   claim @motion == old @motion and @turnout == old @turnout and @rules == old @rules
   claim @meetings == old @meetings + 1
+  claim @crowd.census() == (old @crowd.census()).after(@rules, arrived)
 
   before = @crowd.pair(couple.first, couple.second)
   spec counted = @crowd.census()

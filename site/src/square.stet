@@ -100,7 +100,8 @@ pub fn pick_one_with(body: Body) {
   pick(@plaza.everyone().first_where(creature => bodies[creature] == body and @picked != creature))
 }
 
-// Until a meeting that's under way has been held, there's no telling what bodies the two would bring.
+// Until a meeting that's under way has been held, there's no telling what bodies the two would
+// bring.
 pub fn arrange(pair: Pair) {
   if @is_expecting { return }
   @picked = none
