@@ -63,9 +63,6 @@ pub fn next_meetings(rules: [Rule], census: Census) -> List<Meeting> {
     prove ordered.has(lower)
     prove ways(rules, lower).has(listed)
     prove pairs.has(listed)
-    prove census.can_meet(listed)
-    prove meetings.has(Meeting(rules, census, listed))
-    prove Meeting(rules, census, listed).stands_for(rules, pair)
   }
 
   meetings

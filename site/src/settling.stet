@@ -56,9 +56,6 @@ pub proof fn still_settles(rules: [Rule], census: Census, answer: Vote, pair: Pa
 
 pub proof fn can_settle_now(rules: [Rule], census: Census, answer: Vote) {
   claim if always_settles(rules, census, answer) { can_settle(rules, census, answer) }
-
-  no_run = Run { meetings: [] }
-  prove played(rules, census, no_run.meetings) == census
 }
 
 // Checks a claimed distance from each census to a settled one. Whatever found the distances needn't
