@@ -16,5 +16,5 @@
 
 h3 { margin-right: auto; font-size: 1rem; font-weight: 500; }
 .next { height: 13rem; }
-.rows:focus { outline: none; }
+.next:focus { outline: none; }
 .resting { display: grid; place-content: center; height: 100%; text-align: center; }

@@ -17,12 +17,18 @@ pub view MinutesPanel() {
   <section class="panel" id="minutes" aria-label="The minutes" tabindex="-1">
     <header><h2>"The minutes"</h2></header>
     <Standing/>
+    // The list is a stop of its own, since its current line may be too far off to be drawn.
     <ol
       class="rows lines"
       id="lines"
-      tabindex="-1"
       aria-label="Meetings so far"
+      tabindex="0"
       follow={square.takes}
+      on.keydown={
+        if event.target_is_self {
+          move_focus(event, @lines.find_where(line => line.place == @current_place))
+        }
+      }
     >
       // Drawing all of the lines would slow the square down.
       for at, line in @lines key line.number() row_height 64 {
@@ -139,7 +145,7 @@ fn move_to(line: Line?) {
   Window.reveal_row("lines", "{number}")
 }
 
-fn move_focus(key: KeyEvent, from: Size) {
+fn move_focus(key: KeyEvent, from: Size?) {
   move = list_keys.move_for(key.key, :column) else return
   key.prevent_default()
   at = list_keys.item_after(move, from, @lines.size, :stop, _ => true) else return

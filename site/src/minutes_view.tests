@@ -174,6 +174,16 @@ test "the list follows the latest line, says what's left out, and takes the char
   expect text_of(tab, ".axis span") == "meeting 0 | pale bands are winged | 61"
   tab.click("Back")
   expect text_of(tab, ".meetings") == "0 meetings"
+
+  // From the far end the current line isn't drawn, so Tab stops at the list itself.
+  tab.scroll_by(css(".lines"), 0, 100_000)
+  wait(400ms)
+  expect is_in_sight(tab, 300)
+  tab.press_in("Forward", "shift+tab")
+  expect tab.is_focused(css(".lines"))
+  tab.press("down")
+  expect tab.is_focused(css("#line-61")) and is_in_sight(tab, 61)
+
   tab.click("Skip 100 meetings")
   expect line_count(tab) == 101 and text_of(tab, ".left-out") == ""
   expect is_in_sight(tab, 100)
@@ -200,7 +210,7 @@ test "whatever starts the square over clears the minutes" {
   }
 }
 
-test "the keyboard reaches every line, from one stop" {
+test "the keyboard reaches every line, and Tab stops only at the current one" {
   set_time_limit(2m)
   tab = open_tie()
   stall_the_tie(tab)
