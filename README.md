@@ -48,8 +48,12 @@ It's written in Stet, whose pages are experimental. It has been tried only in Ch
 3. Watch a crowd in the square. The chart of body types shows whether they agree, stall or keep
    changing their minds. To introduce two creatures, press them, or their body types below the
    chart, which the keyboard can reach. Changing a rule starts them over.
-4. Press **Try every crowd**. If a crowd can go wrong, press its seat to see that happen.
-5. Once you've passed, try for fewer rules. **Restore my passing rules**, below the list, brings
+4. Press **Try every crowd**. If a crowd can go wrong, press its seat to see that happen, or
+   **Read what went wrong** to have the smallest one's whole story at once.
+5. Read **The minutes**, which flag the meeting that lost the right answer. Press a line, or **Back**
+   and **Forward**, to return to it. Then press one of the meetings that could come next, to try
+   another way. The arrow keys move between lines.
+6. Once you've passed, try for fewer rules. **Restore my passing rules**, below the list, brings
    back your shortest pass.
 
 ## The rules that it keeps
@@ -82,6 +86,18 @@ These are **proved**, for any rules that a player could write:
   the trial. The reason is its size if that's over 12, and otherwise the tie (`motions.stet`).
   Showing the note is only tested.
 - A rule counts as never applying exactly when no two bodies would get to use it (`rules.stet`).
+- A meeting that changes someone gets a line with its rule, its bodies and the whole sitting as it
+  then is. No other line is added, and none is rewritten. Going back to a line restores just that
+  sitting, with the same rules and starting counts, and any new meeting strikes out the later lines.
+  Short of that, the start and the marked line stay (`minutes.stet`). That the last 240 stay is only
+  tested.
+- Once a crowd's futures are known, a line or a next meeting is marked exactly when the right answer
+  is in reach before it and not after it. Until then, or if they're too many, none is. Rules that get
+  a crowd right, as they must to pass, get no mark in it (`reach.stet`, `minutes.stet`).
+- Once they're known, the answer is said to be in reach exactly when it is. Otherwise it's said to be
+  lost, at a marked line, if it was in reach at the start, and hopeless if it wasn't (`minutes.stet`).
+- Each next meeting could be held, and has its true rule and result. Whatever two creatures could do
+  to each other is among them (`meeting.stet`). That none is there twice is only tested.
 
 **Where the proofs stop.** They're about calls that return, so they don't rule out a panic or a
 hang. They don't cover the page's vars, views or painting, or the plaza, which picks who meets. They
@@ -92,6 +108,8 @@ These are **checked at run time**, on every call:
 
 - The search for the meetings that settle a crowd isn't proved. Its result is checked, and it's that
   check which is proved to be enough.
+- The same goes for the searches that find what's in reach. The minutes also check that the futures
+  they're given are for the square's rules and answer, and have the crowd among them.
 - Only a trial that has passed is recorded as a pass.
 - Saved work is read only if each stamp's kept rules are as many as it says. They aren't tried again.
 - A meeting in the square is between two different creatures of the crowd.
@@ -119,6 +137,14 @@ These are **only tested**:
   `workbench.tests`).
 - That the note fits a phone, moves no count button, and is marked as a status for screen readers
   (`controls.tests`). It hasn't been tried with a real one.
+- That the minutes keep the last 240 lines, and find the marked one even if it was left out before
+  the futures were known. They're compared with a diary of every meeting, and their marks with the
+  slow model, in crowds of up to four (`minutes.tests`, `reach.tests`).
+- That the minutes give up only past the limit, that going back drops the meetings under way and
+  leaves the trial, stamp and Undo alone, and that a pressed meeting is held that way round
+  (`minutes_view.tests`, `chart_view.tests`).
+- That the minutes work by keyboard, fit a phone and move no panel, and that only their sentence is
+  marked as a status. They haven't been tried with a real screen reader.
 - What the page draws, says and saves, including that a pass prints the number of crowds tried.
 
 ## What was decided where the brief is silent
@@ -131,6 +157,11 @@ These are **only tested**:
   such a crowd it says "Hard to tell", until at most 400 are left ahead.
 - Each couple is drawn from the whole crowd, and waits if one of them is busy.
 - The chart shows the last 240 changes, and stops soon after nobody can change any more.
+- Back and Forward go from the line that the crowd's bodies are from, even if meetings that changed
+  nobody have been held since. Such a meeting strikes out later lines, as any other does.
+- A next meeting that's pressed is walked to, like an introduction. While any couple is on its way,
+  the next meetings take no presses, since the crowd that they describe may be about to change.
+- A pair is listed both ways if either creature ends up differently, even when the counts don't.
 - Each motion has its own Undo, until a reload or until another tab changes its rules.
 - A tab that missed another's edit drops the player's next one, and shows the newer rules instead.
 - If any of the saved work can't be read, all of it is set aside, and the page says so.
@@ -152,15 +183,15 @@ It's all in `site/src`, with each file's tests beside it. `replay.tests` spans s
 
 | Part | Files |
 |-|-|
-| Meetings | `body`, `rules`, `census`, `crowd` |
-| Judging | `futures`, `settling`, `judge`, `trial` |
+| Meetings | `body`, `rules`, `census`, `crowd`, `meeting` |
+| Judging | `futures`, `settling`, `judge`, `reach`, `trial` |
 | Puzzles | `motions`, `clerk`, `papers`, `wording` |
-| Mingling | `plaza`, `sitting`, `chart`, `stage` |
+| Mingling | `plaza`, `sitting`, `minutes`, `chart`, `stage` |
 | State | `workbench`, `square`, `outlook`, `court` |
 | Painting | `art`, `brush`, `scenery`, `figures` |
 | Views | `app`, and the rest |
 
-The page uses Stet's look, icons, tabs, dialog, tooltips, shortcuts, extra/sortable and extra/undo.
-It leaves out extra/data_table, since the map of crowds is a plot with no rows to sort; menus, since
-a limb has just three states and a press is quicker; and toasts, since each result has a lasting
-place on the page.
+The page uses Stet's look, icons, tabs, dialog, tooltips, shortcuts, list_keys, extra/sortable and
+extra/undo. It leaves out extra/data_table, since the map of crowds is a plot, and the minutes are
+buttons in a fixed order, with nothing to sort or filter; menus, since a limb has just three states
+and a press is quicker; and toasts, since each result has a lasting place on the page.
