@@ -86,7 +86,8 @@ main > .alert { margin-bottom: 14px; }
   .masthead [role=tab] { width: auto; }
 }
 
-/* Where it all fits, the square stays in view beside a long list of rules. */
+/* The square stays in view beside the rules and the minutes. The floor sticks by its foot, so that
+   if it's taller than the window, the trial's last seats come into view first. */
 @media (min-width: 1181px) and (min-height: 780px) {
-  .floor { position: sticky; top: 10px; }
+  .floor { position: sticky; bottom: 20px; align-self: end; align-content: start; min-height: min(100dvh - 30px, 100%); }
 }

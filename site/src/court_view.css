@@ -5,6 +5,9 @@
 .report button { border-color: var(--line); background: var(--raised); }
 .post-mortem { display: flex; flex-wrap: wrap; gap: 6px; }
 
+/* A button that asked for more width would push the map below the summary. */
+.post-mortem button { padding-inline: 5px; white-space: normal; }
+
 .seating { display: grid; flex: 1 1 210px; grid-template-columns: auto 1fr; max-width: 340px; line-height: 1; text-align: center; }
 .upright { writing-mode: vertical-rl; rotate: 180deg; }
 .across { grid-column: 2; }

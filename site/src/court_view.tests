@@ -141,3 +141,18 @@ test "an etiquette with too many futures gets no verdict" {
   tried = tab.count(css("button.seat[data-outcome=right]")) + 1
   expect report(tab)[1].starts_with("Crowd {tried} of 88 has too many futures")
 }
+
+test "a failure leaves the map where it was, and its last row is in reach before the minutes end" {
+  set_time_limit(2m)
+  tab = open_paused(:rumor, clerk.draft(:rumor))
+  seats = tab.bounding_box(css(".seats"))
+  try_every_crowd(tab)
+  expect tab.bounding_box(css(".seats")) == seats
+
+  // In this window the map goes below the summary, and off the first screen.
+  tab.resize(1200, 800)
+  tab.scroll_by(css(".order-paper h2"), 0, 300)
+  wait(400ms)
+  last_row = tab.bounding_box("12 horned and 0 plain: always ends right")
+  expect last_row.y + last_row.height <= 800.0
+}
