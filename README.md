@@ -12,6 +12,21 @@ nobody can count, such as whether the horned outnumber the hoofed. A wing is a v
 
 It's written in Stet, whose pages are experimental. It has been tried only in Chromium.
 
+## A question for the owner
+
+**What should Fewer do when the story needs everyone who came as that kind?** Say that two horned
+have each cancelled a hoofed. If one just vanished, the square would have three plain creatures that
+1 horned and 2 hoofed can never come to. The minutes would be false, and rules that passed could be
+seen to fail. So for now the minutes stay true, and some of the place is given up:
+
+- The smaller crowd holds the same meetings, in order. Where one of the two has left, or now has
+  another body, anyone with the right body stands in.
+- A line for which there's nobody is struck out, so the other creature doesn't change there. That
+  meeting and its rule's use no longer count, and later meetings' numbers move up. More doesn't
+  bring it back.
+- Meetings that changed nobody all still count, up to the first line that's struck out. After it,
+  only those that the smaller crowd has the bodies for do.
+
 ## What the owner decided
 
 - **A stamp keeps the rules that earned it,** in their order: exactly those that passed the motion's
@@ -38,6 +53,13 @@ It's written in Stet, whose pages are experimental. It has been tried only in Ch
   crowd is past the limit of 20,000, nothing is marked.
 - **A paused square lists who could meet next:** each pair of body types once, or both ways round if
   that changes the result. Those that would lose the right answer are marked.
+- **More and Fewer keep as much of a paused square's place as they can:** the bodies, the lines of
+  the minutes, the meeting count and the rules' uses. More brings in one who hasn't met anyone, and
+  Fewer sends away one who came as that kind, from the chart and every line too. All that's judged
+  follows the new counts, as does Start over. Meetings under way, the rest of a replay, a pick and
+  dimmed lines are dropped. While the square is playing, they start it over.
+- **A press of More or Fewer changes that kind's count by one,** and not the other's, up to 12 of
+  each and down to 2 in all. It changes no rule, Undo, trial result or stamp.
 - **The three limits of the browser's storage,** which are listed below, are accepted.
 
 ## How to play
@@ -162,6 +184,11 @@ These are **only tested**:
 - A next meeting that's pressed is walked to, like an introduction. While any couple is on its way,
   the next meetings take no presses, since the crowd that they describe may be about to change.
 - A pair is listed both ways if either creature ends up differently, even when the counts don't.
+- Fewer sends away the one of its kind who kept the body that it came with for longest, or of
+  several the last to come. The rest stay where they stand, and a newcomer takes a clear spot. If
+  nobody has met yet, the crowd forms its opening ring again.
+- After More or Fewer, the minutes list the last 240 lines up to the crowd's place, and the line
+  that the new counts mark, even if those had been left out.
 - Each motion has its own Undo, until a reload or until another tab changes its rules.
 - A tab that missed another's edit drops the player's next one, and shows the newer rules instead.
 - If any of the saved work can't be read, all of it is set aside, and the page says so.
