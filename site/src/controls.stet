@@ -2,7 +2,7 @@
 import icons { Icon }
 import ./body { Body, horned }
 import ./icon_button { IconButton }
-import ./motions { Headcount, Turnout, largest_crowd, smallest_crowd }
+import ./motions { Kind, largest_crowd }
 import ./square
 import ./wording
 
@@ -12,16 +12,8 @@ pub view Controls() {
   <div class="controls">
     <div class="turnout">
       <div class="group" role="group" aria-label="Who comes">
-        <Stepper
-          body={horned}
-          count={turnout.horned}
-          on.change={square.convene(Turnout { ..turnout, horned: value })}
-        />
-        <Stepper
-          body={motion.others}
-          count={turnout.others}
-          on.change={square.convene(Turnout { ..turnout, others: value })}
-        />
+        <Stepper kind={:horned} body={horned}/>
+        <Stepper kind={:others} body={motion.others}/>
       </div>
       <p class="answer">
         <small>"Right answer"</small>
@@ -42,19 +34,22 @@ pub view Controls() {
   </div>
 }
 
-view Stepper(body: Body, count: Headcount, on.change: Headcount) {
-  name = wording.body_name(body)
-  can_spare_one = count > 0 and square.sitting.turnout.size() > smallest_crowd
+view Stepper(kind: Kind, body: Body) {
+  (name, turnout) = (wording.body_name(body), square.sitting.turnout)
 
   <div class="stepper">
-    <IconButton label="Fewer {name}" disabled={not can_spare_one} on.click={on.change(count - 1)}>
+    <IconButton
+      label="Fewer {name}"
+      disabled={turnout.shifted(kind, :fewer) is none}
+      on.click={square.shift_turnout(kind, :fewer)}
+    >
       <Icon name={icons.minus}/>
     </IconButton>
-    <output>"{count} {name}"</output>
+    <output>"{turnout.count(kind)} {name}"</output>
     <IconButton
       label="More {name}"
-      disabled={count == largest_crowd}
-      on.click={on.change(count + 1)}
+      disabled={turnout.shifted(kind, :more) is none}
+      on.click={square.shift_turnout(kind, :more)}
     >
       <Icon name={icons.plus}/>
     </IconButton>

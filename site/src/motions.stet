@@ -34,6 +34,30 @@ pub data Turnout { horned: Headcount, others: Headcount }
 
 pub fn Turnout.size(self) -> Int { Int(@horned) + @others }
 
+pub type Kind = horned | others
+pub type Shift = more | fewer
+
+pub fn Turnout.count(self, kind: Kind) -> Headcount {
+  if kind == :horned { @horned } else { @others }
+}
+
+// The counts with one more or one fewer of a kind, unless the square can't take that crowd.
+pub fn Turnout.shifted(self, kind: Kind, shift: Shift) -> Turnout? {
+  spec step = if shift == :more { 1 } else { -1 }
+  spec horns = @horned + if kind == :horned { step } else { 0 }
+  spec rest = @others + if kind == :others { step } else { 0 }
+  claim (result is not none) == (0 <= horns <= 12 and 0 <= rest <= 12 and horns + rest >= 2)
+  claim if result is some(turnout) { turnout.horned == horns and turnout.others == rest }
+
+  count = try Headcount.of(Int(@count(kind)) + if shift == :more { 1 } else { -1 })
+  turnout = match kind {
+    :horned => Turnout { ..self, horned: count }
+    :others => Turnout { ..self, others: count }
+  }
+
+  if turnout.size() >= smallest_crowd { turnout } else { none }
+}
+
 pub table Motion.condition(self) -> Str {
   :rumor      => "at least one came horned"
   :seconder   => "at least two came horned"

@@ -49,3 +49,11 @@ test "each crowd of 2 to 12 is tried once, but for ties in The Division" {
     }
   }
 }
+
+test "a count moves by one, up to 12 of a kind and down to 2 in all" {
+  full = Turnout { horned: 12, others: 0 }
+  expect full.shifted(:horned, :fewer) == Turnout { horned: 11, others: 0 }
+  expect full.shifted(:others, :more) == Turnout { horned: 12, others: 1 }
+  expect full.shifted(:horned, :more) is none and full.shifted(:others, :fewer) is none
+  expect Turnout { horned: 1, others: 1 }.shifted(each(Kind.horned, Kind.others), :fewer) is none
+}

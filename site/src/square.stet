@@ -2,7 +2,7 @@
 import ./body { Body, Pair }
 import ./crowd { Couple }
 import ./minutes { Minutes }
-import ./motions { Turnout }
+import ./motions { Kind, Shift, Turnout }
 import ./outlook
 import ./plaza { Plaza }
 import ./sitting { Sitting }
@@ -61,6 +61,10 @@ pub fn reenact(turnout: Turnout, route: [Pair]) {
 }
 
 pub fn start_over() { convene(copy @sitting.turnout) }
+
+pub fn shift_turnout(kind: Kind, shift: Shift) {
+  convene(@sitting.turnout.shifted(kind, shift) else return)
+}
 
 pub fn set_pace(chosen: Int) { @pace = chosen }
 
