@@ -2,9 +2,11 @@
 import ./census { Census }
 import ./crowd { Couple }
 import ./meeting { Meeting }
+import ./motions { Kind, Shift }
 import ./reach { Foresight }
 import ./settling { always_settles, can_settle }
 import ./sitting { Sitting }
+import ./story { Move, Note, retold, who_moves }
 
 pub const recent_lines = 240
 
@@ -43,6 +45,8 @@ pub type Minutes {
   lines: List<Line>,
   // The lines up to this place are no longer recent.
   last_old_place: Int = 0,
+  // Every meeting from the first, including those whose lines are left out or were gone back on.
+  story: List<Note> = [],
 }
   // Whichever line it goes back to, the crowd has the same rules and the same starting counts.
   claim every line in @lines { is_same_case(line.sitting, @sitting) }
@@ -184,10 +188,16 @@ pub fn Minutes.hold(edit self, couple: Couple, foresight: Foresight) {
   (place, held) = (@current().place, @sitting.meetings)
   @lines.retain(line => line.number() <= held)
   @last_old_place = min(@last_old_place, place)
+  @story.truncate(held)
 
   crowd = @sitting.crowd
   meeting = Meeting(@sitting.rules, crowd.census(), crowd.pair(couple.first, couple.second))
   @sitting.meet(couple)
+  @story.push(Note {
+    arrived: meeting.arrived,
+    couple: if meeting.changes_someone() { couple } else { none },
+  })
+
   if not meeting.changes_someone() { return }
   @lines.push(Line { place: place + 1, meeting, sitting: @sitting })
   last_old_place = max(@last_old_place, place + 1 - recent_lines)
@@ -195,6 +205,40 @@ pub fn Minutes.hold(edit self, couple: Couple, foresight: Foresight) {
 
   // Until the futures are known, any old line may turn out to be the marked one.
   if foresight is not :pending { let_go(edit @lines, last_old_place, foresight) }
+}
+
+// The new crowd holds the meetings so far again, so its minutes are as true as any others. The
+// later lines are dropped.
+pub fn Minutes.shift_turnout(edit self, kind: Kind, shift: Shift) -> Move {
+  (motion, rules) = (@sitting.motion, @sitting.rules)
+  turnout = @sitting.turnout.shifted(kind, shift) else panic("the square can't take that crowd")
+  start = Sitting(motion, turnout, rules)
+  so_far = @story[..@sitting.meetings]
+  move = who_moves(so_far, rules, @sitting.turnout, kind, shift)
+  story = retold(so_far, rules, start.crowd, move)
+  last_old_place = max(0, story.count(note => note.couple is not none) - recent_lines)
+  self = written_up(start, story, last_old_place, :pending)
+  move
+}
+
+// The minutes of a whole story, with only the lines that stay.
+fn written_up(start: Sitting, story: [Note], last_old_place: Int, foresight: Foresight) -> Minutes {
+  var line = Line { place: 0, meeting: none, sitting: start }
+  var lines: List<Line> = [line]
+  for note in story {
+    couple = note.couple else {
+      line.sitting.count_meeting(note.arrived)
+      continue
+    }
+
+    crowd = line.sitting.crowd
+    line.meeting = Meeting(start.rules, crowd.census(), crowd.pair(couple.first, couple.second))
+    line.sitting.meet(couple)
+    line.place += 1
+    if line.stays(last_old_place, foresight) { lines.push(line) }
+  }
+
+  Minutes { sitting: line.sitting, lines, last_old_place, story }
 }
 
 fn let_go(edit lines: List<Line>, last_old_place: Int, foresight: Foresight) {

@@ -64,6 +64,40 @@ test "the oldest line that's kept has its whole chart, and lines that were left 
   expect numbers(minutes) == [0, 1]
 }
 
+test "one more is in every line and in the whole chart, and the later lines are dropped" {
+  var minutes = tie()
+  hold_all(edit minutes, [(2, 3), (0, 2), (1, 0), (1, 3)])
+  minutes.go_back_to(3)
+  expect minutes.shift_turnout(:horned, :more) == :comes(2)
+  expect numbers(minutes) == [0, 2, 3] and minutes.sitting.rule_uses == [1, 1, 1]
+  expect minutes.sitting.record.map(entry => entry.census.count(horned)) == [3, 2, 1]
+  minutes.go_back_to(2)
+  expect minutes.sitting.crowd.bodies == [plain, horned, horned, plain, hoofed]
+  expect minutes.sitting.rule_uses == [1, 0, 1]
+}
+
+test "one fewer leaves the counts alone, unless it takes a line with it" {
+  var minutes = tie()
+  hold_all(edit minutes, [(2, 3), (0, 2), (0, 2)])
+  _ = minutes.shift_turnout(:others, :fewer)
+  expect minutes.sitting.crowd.bodies == [plain, horned, plain] and numbers(minutes) == [0, 2]
+  expect minutes.sitting.meetings == 3 and minutes.sitting.rule_uses == [1, 0, 1]
+  _ = minutes.shift_turnout(:others, :fewer)
+  expect minutes.sitting.crowd.bodies == [horned, horned] and numbers(minutes) == [0]
+  expect minutes.sitting.meetings == 1 and minutes.sitting.rule_uses == [0, 0, 1]
+}
+
+test "a long story keeps its last 240 lines through one more, each with its whole chart" {
+  var minutes = wagging(600)
+  _ = minutes.shift_turnout(:others, :more)
+  expect numbers(minutes) == [0] + span(361, 600)
+  minutes.go_back_to(361)
+  expect minutes.sitting.record.map(entry => (entry.meeting, Int(entry.census.size)))
+    == span(122, 361).map(meeting => (meeting, 3))
+  _ = minutes.shift_turnout(:others, :fewer)
+  expect numbers(minutes) == [0] + span(122, 361)
+}
+
 fn foreseen(sitting: Sitting) -> Foresight {
   found = survey(sitting.rules, sitting.crowd.census(), sitting.answer(), 10_000)
   :found(found?.reach else panic("it's small"))

@@ -78,17 +78,22 @@ pub fn Sitting.meet(edit self, couple: Couple) {
   claim @crowd.census() == (old @crowd.census()).after(@rules, arrived)
 
   before = @crowd.pair(couple.first, couple.second)
+  @count_meeting(before)
   spec counted = @crowd.census()
   @crowd.meet(@rules, couple.first, couple.second)
   proof same_counts(@crowd.census(), counted.after(@rules, before))
   proof settling.still_settles(@rules, counted, @motion.answer(@turnout), before)
   @previous[couple.first] = before.first
   @previous[couple.second] = before.second
-  @meetings += 1
-  if first_match(@rules, before) is some(at) { @rule_uses[at] += 1 }
   if @crowd.pair(couple.first, couple.second) == before { return }
   @record.push(Entry { meeting: @meetings, census: @crowd.census() })
   if @record.size > longest_record { _ = @record.remove(0) }
+}
+
+// Counts a meeting of these bodies, and its rule's use, without changing anyone.
+pub fn Sitting.count_meeting(edit self, arrived: Pair) {
+  @meetings += 1
+  if first_match(@rules, arrived) is some(at) { @rule_uses[at] += 1 }
 }
 
 // Names the rule that governed a couple who have just met.
