@@ -27,6 +27,16 @@ pub const fidget: List<Rule> = [
   Rule(Role(lacks: [:hoof], grows: [:hoof], sheds: [:tail]), Role()),
 ]
 
+// In The Seconder, a horned creature that meets a plain one gives up its horn, by rule 3. That does
+// no harm if it came alone, but loses the answer if two came. Everyone else wags for ever.
+pub const lose_heart: List<Rule> = [
+  Rule(Role(has: [:horn], grows: [:wing]), Role(has: [:horn], grows: [:wing])),
+  spread,
+  Rule(Role(has: [:horn], sheds: [:horn]), Role()),
+  Rule(Role(has: [:tail], sheds: [:tail]), Role()),
+  Rule(Role(grows: [:tail]), Role()),
+]
+
 pub fn finished(motion: Motion, rules: [Rule]) -> Trial {
   var trial = Trial(motion, rules)
   while not trial.is_over() { trial = trial.with_next_crowd() }

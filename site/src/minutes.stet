@@ -208,7 +208,7 @@ pub fn Minutes.hold(edit self, couple: Couple, foresight: Foresight) {
 }
 
 // The new crowd holds the meetings so far again, so its minutes are as true as any others. The
-// later lines are dropped.
+// later lines are dropped. Once its futures are known, `recall_marked_line` has to follow.
 pub fn Minutes.shift_turnout(edit self, kind: Kind, shift: Shift) -> Move {
   (motion, rules) = (@sitting.motion, @sitting.rules)
   turnout = @sitting.turnout.shifted(kind, shift) else panic("the square can't take that crowd")
@@ -219,6 +219,23 @@ pub fn Minutes.shift_turnout(edit self, kind: Kind, shift: Shift) -> Move {
   last_old_place = max(0, story.count(note => note.couple is not none) - recent_lines)
   self = written_up(start, story, last_old_place, :pending)
   move
+}
+
+// With new counts, the meeting that loses the answer may be one whose line was left out.
+pub fn Minutes.recall_marked_line(edit self, foresight: Foresight) {
+  require foresight.is_for(@sitting.rules, @sitting.answer())
+
+  :found(reach) = foresight else return
+  [start, oldest, ..] = @lines else return
+  meeting = oldest.meeting else panic("only the start has no meeting")
+  if reach.is_open_to(meeting.before) or not reach.is_open_to(start.sitting.crowd.census()) {
+    return
+  }
+
+  left_out = written_up(start.sitting, @story[..oldest.number() - 1], oldest.place, foresight)
+  marked = left_out.lines.first_where(line => line.is_marked(foresight))
+    else panic("some meeting lost the answer")
+  @lines.insert(1, marked)
 }
 
 // The minutes of a whole story, with only the lines that stay.

@@ -1,7 +1,7 @@
 import random
-import ./body { Pair, hoofed, horned, plain }
+import ./body { Body, Pair, hoofed, horned, plain }
 import ./clerk
-import ./helpers { tail_race }
+import ./helpers { lose_heart, tail_race }
 import ./judge { survey }
 import ./motions { Motion, Turnout }
 import ./rules { Role, Rule }
@@ -113,6 +113,19 @@ test "the marked line comes back if it was left out before the futures were know
   // The others that were held back are then let go.
   minutes.hold(Couple { first: 1, second: 0 }, foresight)
   expect minutes.lines.map(line => line.number()) == [0, 1] + span(62, 301)
+}
+
+test "the line that new counts mark is recalled, however long ago it was left out" {
+  var minutes = Minutes(Sitting(:seconder, Turnout { horned: 1, others: 2 }, lose_heart))
+  hold_all(edit minutes, [(1, 2), (2, 1), (1, 2), (0, 1)] + List.filled(296, (1, 2)))
+  _ = minutes.shift_turnout(:horned, :more)
+  foresight = foreseen(Sitting(:seconder, minutes.sitting.turnout, lose_heart))
+  for _ in 0..2 { minutes.recall_marked_line(foresight) }
+  expect minutes.listed(foresight).map(line => line.number()) == [0, 4] + span(61, 300)
+  expect minutes.standing(foresight) is :lost(line) and line.number() == 4
+  minutes.go_back_to(4)
+  expect minutes.sitting.crowd.bodies == [plain, horned, Body { tail: true }, plain]
+  expect minutes.sitting.rule_uses == [0, 0, 1, 1, 2] and minutes.sitting.record.size == 5
 }
 
 // A slow model of the minutes. It keeps every couple that has met, and works out all else afresh.
