@@ -1,7 +1,8 @@
 import test_tabs { BrowserTab, becomes_true, css, wait }
 import ./clerk
 import ./helpers {
-  choose, color_at, fidget, open_paused, report, store_rules, tail_race, try_every_crowd,
+  choose, color_at, fidget, lose_heart, open_paused, report, store_rules, tail_race,
+  try_every_crowd,
 }
 import ./motions { Motion }
 import ./rules { Role, Rule }
@@ -199,7 +200,7 @@ test "whatever starts the square over clears the minutes" {
     expect line_count(tab) is some(101..=241)
     match restart {
       :button => tab.click("Start over")
-      :count => tab.click("More plain")
+      :count => for button in ["Play", "More plain", "Pause"] { tab.click(button) }
       :rule => tab.click("Add a rule")
       :seat => tab.click("2 horned and 2 plain: not tried yet")
       :motion => for motion in [Motion.veto, :rumor] { choose(tab, motion) }
@@ -394,5 +395,149 @@ test "the minutes fit a phone, and new lines move no panel" {
     for _ in 0..3 { tab.click("Skip 100 meetings") }
     expect tab.bounding_boxes(css("main section")) == panels and line_count(tab) == 241
     expect not tab.overflows_horizontally(css("html, .rows, .meeting, .steps"))
+  }
+}
+
+fn counts(tab: BrowserTab) -> Text { text_of(tab, ".stepper output") }
+
+fn legend(tab: BrowserTab) -> Text { text_of(tab, ".legend li") }
+
+test "More and Fewer keep a line, and its mark follows the new counts" {
+  set_time_limit(2m)
+  tab = open_tie()
+  introduce(tab, "horned", "horned")
+  expect standing(tab) == "The right answer was lost at meeting 1, by rule 2."
+  tab.click("More hoofed")
+  expect counts(tab) == "2 horned | 3 hoofed" and legend(tab) == "2 horned, winged | 3 hoofed"
+  expect text_of(tab, ".meetings") == "1 meeting" and tab.is_visible("Play")
+  expect text_of(tab, ".uses") == "used 0 times | used 1 time | used 0 times"
+  expect titles(tab) == ["The start", "Meeting 1"] and marked(tab).is_empty()
+  expect standing(tab) == in_reach
+
+  tab.click("Fewer hoofed")
+  expect marked(tab) == titled(1, 1)
+  tab.click("Fewer hoofed")
+  expect legend(tab) == "2 horned, winged | 1 hoofed" and text_of(tab, ".answer b") == "all wings"
+  expect titles(tab) == ["The start", "Meeting 1"] and marked(tab).is_empty()
+  press_line(tab, 0)
+  expect legend(tab) == "1 hoofed | 2 horned"
+}
+
+test "a newcomer reopens the debate, drops the dimmed lines, and stays through a start over" {
+  set_time_limit(2m)
+  tab = open_tie()
+  for _ in 0..2 { introduce(tab, "horned", "hoofed") }
+  expect text_of(tab, ".mood b") == "Agreed, and right."
+  tab.click("More horned")
+  expect legend(tab) == "1 horned | 4 plain" and text_of(tab, ".meetings") == "2 meetings"
+  expect text_of(tab, ".answer b") == "all wings" and text_of(tab, ".mood b") == "Debating."
+  expect next(tab) == [
+    "No rule fits plain to plain and plain to plain",
+    "Rule 2 plain to winged and horned to horned, winged",
+  ]
+
+  press_line(tab, 1)
+  tab.click("More hoofed")
+  expect legend(tab) == "2 hoofed | 2 horned | 2 plain" and text_of(tab, ".meetings") == "1 meeting"
+  expect titles(tab) == ["The start", "Meeting 1"] and tab.is_disabled("Forward")
+  expect next(tab).size == 6
+    and next(tab).filter(row => row.contains("Would lose it"))
+      == ["Rule 2 Would lose it horned to horned, winged and horned to horned, winged"]
+  tab.click("Start over")
+  expect legend(tab) == "3 hoofed | 3 horned" and titles(tab) == ["The start"]
+}
+
+test "More keeps what went wrong and the trial, but starts a playing square over" {
+  set_time_limit(2m)
+  tab = open_paused(:rumor, clerk.draft(:rumor))
+  try_every_crowd(tab)
+  for button in ["Read what went wrong", "More horned"] { tab.click(button) }
+  expect legend(tab) == "1 winged | 2 horned" and text_of(tab, ".meetings") == "1 meeting"
+  expect standing(tab) == in_reach and report(tab)[0] == "Not passed"
+  expect tab.name_of(css(".seat[aria-current=true]")).starts_with("2 horned and 1 plain:")
+  for button in ["Play", "More plain"] { tab.click(button) }
+  expect legend(tab) == "2 horned | 2 plain" and text_of(tab, ".meetings") == "0 meetings"
+  expect tab.is_visible("Pause")
+}
+
+test "a thirteenth keeps the same lines, and leaves the pass, its stamp and Undo alone" {
+  set_time_limit(3m)
+  tab = open_crowd(:majority, [], 7, 5)
+  tab.click(css(".order-paper summary"))
+  tab.click("Replace my rules with the clerk's")
+  try_every_crowd(tab)
+  tab.click("Skip 100 meetings")
+  (bodies, listed, uses) = (tab.texts(css(".legend li")), every_title(tab), text_of(tab, ".uses"))
+  expect not bodies.any(it => it.ends_with(" hoofed"))
+  tab.click("More hoofed")
+  expect tab.texts(css(".legend li")).sorted() == (bodies + ["1 hoofed"]).sorted()
+  expect text_of(tab, ".meetings") == "100 meetings" and text_of(tab, ".uses") == uses
+  expect every_title(tab) == listed
+  expect text_of(tab, ".omission") == "The trial doesn't try crowds of more than 12."
+
+  // Everyone has met by now, so the second of these strikes out some lines.
+  for _ in 0..2 { tab.click("Fewer hoofed") }
+  expect counts(tab) == "7 horned | 4 hoofed" and every_title(tab).size < listed.size
+  expect becomes_true(2s, () => standing(tab) == in_reach)
+  expect report(tab)[0] == "Passed!"
+  expect text_of(tab, ".stamp") == "Passed with {clerk.solution(:majority).size} rules"
+  expect tab.is_disabled("Redo")
+  tab.click("Undo")
+  expect tab.count(css(".sentence")) == 0 and tab.is_disabled("Undo")
+}
+
+test "when everyone of a kind has changed, Fewer strikes out the line that it can't do without" {
+  set_time_limit(2m)
+  tab = open_tie()
+  for _ in 0..2 { introduce(tab, "horned", "hoofed") }
+  tab.click("Fewer horned")
+  expect counts(tab) == "1 horned | 2 hoofed" and legend(tab) == "1 hoofed | 2 plain"
+  expect text_of(tab, ".meetings") == "1 meeting" and titles(tab) == ["The start", "Meeting 1"]
+  expect text_of(tab, ".uses") == "used 1 time | used 0 times | used 0 times"
+  expect standing(tab) == in_reach
+}
+
+test "More and Fewer drop the meetings under way, a pick and the rest of a replay" {
+  set_time_limit(2m)
+  tab = open_paused(:rumor, clerk.draft(:rumor))
+  try_every_crowd(tab)
+  tab.click("1 horned and 8 plain: can stall")
+  expect becomes_true(5s, () => titles(tab).size == 2)
+  tab.click("Pause")
+  for name in ["horned", "plain", "plain"] { tab.click(css(".legend [data-tip={name}]")) }
+  tab.click(each("More plain", "Fewer plain"))
+  wait(4s)
+  expect tab.is_visible("Play") and tab.is_visible("Press two creatures to introduce them.")
+  expect text_of(tab, ".meetings") == "1 meeting"
+}
+
+test "a line that was left out comes back when new counts mark it, at once or after a search" {
+  set_time_limit(3m)
+  others = each(2, 12)
+  tab = open_crowd(:seconder, lose_heart, 1, others)
+  introduce(tab, "plain", "plain")
+  introduce(tab, "horned", "plain")
+  for _ in 0..3 { tab.click("Skip 100 meetings") }
+  expect text_of(tab, ".left-out") == "62 earlier lines are left out."
+  tab.click("More horned")
+  expect standing(tab).starts_with("Working out") == (others == 12)
+  lost = "The right answer was lost at meeting 2, by rule 3."
+  expect becomes_true(2s, () => standing(tab) == lost) and is_in_sight(tab, 302)
+  expect every_title(tab) == ["The start", "Meeting 2"] + titled(63, 302)
+  expect marked(tab) == titled(2, 2)
+  press_line(tab, 2)
+  expect legend(tab) == "1 tailed | 1 horned | {others} plain"
+}
+
+test "the chart has a newcomer from meeting 0, and loses one who goes" {
+  set_time_limit(2m)
+  tab = open_crowd(:rumor, clerk.draft(:rumor), 1, 1)
+  introduce(tab, "horned", "plain")
+  box = tab.bounding_box(css("#chart"))
+  (horned, plain) = ("#b57d1f", "#6c5fb5")
+  for (button, middle) in [("More horned", horned), ("Fewer horned", ""), ("More plain", plain)] {
+    tab.click(button)
+    bands = [0.4, 0.6].map(down => color_at(tab, "#chart", 5.0, box.height * down))
+    expect bands.join("") == if middle == "" { horned + plain } else { middle + middle }
   }
 }

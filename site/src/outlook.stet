@@ -35,6 +35,7 @@ task look_further {
   found = (await worker.run(() => asked.survey(census_limit))) else asked.survey(census_limit)
   @surveyed = asked
   @long_survey = found
+  square.recall_marked_line()
 }
 
 live is_surveyed = @surveyed == @question

@@ -3,6 +3,7 @@
 import math { tau }
 import random
 import ./crowd { Couple }
+import ./story { Move }
 
 const strolling_speed = 0.12
 const hurrying_speed = 1.0
@@ -99,6 +100,22 @@ pub fn Plaza.call_off(edit self) {
   @encounters.clear()
   @requests.clear()
   @agenda.clear()
+}
+
+// Everyone else stays where they stand. The meetings to come are called off, since they name
+// creatures by places that have now moved along.
+pub fn Plaza.make_way(edit self, move: Move) {
+  @call_off()
+  match move {
+    :goes(place) => _ = @walkers.remove(place)
+    :comes(place) => {
+      var spots = List<Point>()
+      for _ in 0..50 { spots.push(@any_spot()) }
+      at = spots.max_by(spot => @walkers.map(it => it.at.distance_to(spot)).min() else 0.0)
+        else panic("some spots were drawn")
+      @walkers.insert(place, Walker { at, goal: at, faces_left: at.x > 0.0 })
+    }
+  }
 }
 
 // Returns the next `count` meetings at once, with no walking.

@@ -73,3 +73,16 @@ test "nothing that was under way or planned takes place once it's called off" {
   expect run(edit plaza, 10, false).is_empty()
   expect plaza.skip(20) == Plaza(6, [], 1).skip(20)
 }
+
+test "when one comes or goes, the rest stand still, and no meeting that was planned takes place" {
+  size = each(3, 12, 23)
+  var plaza = Plaza(size, List.filled(50, Couple { first: 0, second: 2 }), 1)
+  _ = run(edit plaza, 3, true)
+  plaza.request_next()
+  stood = copy plaza.walkers
+  plaza.make_way(:comes(1))
+  expect plaza.walkers[..1] + plaza.walkers[2..] == stood
+  expect stood.all(walker => walker.at.distance_to(plaza.walkers[1].at) > elbow_room)
+  plaza.make_way(:goes(1))
+  expect run(edit plaza, 10, false).is_empty() and plaza.walkers == stood
+}

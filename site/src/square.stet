@@ -19,7 +19,8 @@ pub var minutes =
 
 pub live sitting = @minutes.sitting
 
-// How many times the crowd has begun afresh, from the start or from a line that it went back to.
+// How many times the crowd has begun afresh: from the start, from a line that it went back to, or
+// with one more or one fewer.
 pub var takes = 0
 
 pub var plaza = Plaza(@sitting.crowd.bodies.size, [], 0)
@@ -62,8 +63,25 @@ pub fn reenact(turnout: Turnout, route: [Pair]) {
 
 pub fn start_over() { convene(copy @sitting.turnout) }
 
+// A paused square keeps its place, if it has one to keep.
 pub fn shift_turnout(kind: Kind, shift: Shift) {
-  convene(@sitting.turnout.shifted(kind, shift) else return)
+  turnout = @sitting.turnout.shifted(kind, shift) else return
+  if @is_mingling or @sitting.meetings == 0 {
+    convene(turnout)
+    return
+  }
+
+  move = @minutes.shift_turnout(kind, shift)
+  @plaza.make_way(move)
+  @picked = none
+  @takes += 1
+  recall_marked_line()
+}
+
+// This has to follow whatever makes the futures known, before the minutes are next drawn.
+pub fn recall_marked_line() {
+  foresight = outlook.foresight
+  @minutes.recall_marked_line(foresight)
 }
 
 pub fn set_pace(chosen: Int) { @pace = chosen }

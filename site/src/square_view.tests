@@ -42,7 +42,8 @@ test "the right answer follows who came, and not the limbs that are left" {
   expect tab.texts(css(".answer b")) == ["all wings"]
   tab.click("Fewer horned")
   tab.click("Fewer horned")
-  expect tab.texts(css(".answer b")) == ["no wings"] and meetings(tab) == "0 meetings"
+  expect tab.texts(css(".answer b")) == ["no wings"]
+  expect tab.texts(css(".legend li")) == ["7 plain"] and meetings(tab) == "98 meetings"
 }
 
 test "a crowd has at least two creatures, and at most twelve of a kind" {
