@@ -74,7 +74,9 @@ seen to fail. So for now the minutes stay true, and some of the place is given u
    **Read what went wrong** to have the smallest one's whole story at once.
 5. Read **The minutes**, which flag the meeting that lost the right answer. Press a line, or **Back**
    and **Forward**, to return to it. Then press one of the meetings that could come next, to try
-   another way. The arrow keys move between lines.
+   another way. The arrow keys move between lines. While the square is paused, **More** and
+   **Fewer** keep your place, and strike out only the lines that a smaller crowd hasn't the
+   bodies for.
 6. Once you've passed, try for fewer rules. **Restore my passing rules**, below the list, brings
    back your shortest pass.
 

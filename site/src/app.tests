@@ -64,3 +64,9 @@ test "the help explains the minutes" {
     expect tab.has_text(role(:dialog), words)
   }
 }
+
+test "the help says that More and Fewer keep one's place" {
+  tab = open_tab("/")
+  tab.click("How to play")
+  expect tab.has_text(role(:dialog), "While the square is paused, More and Fewer keep your place")
+}

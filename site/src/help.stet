@@ -81,6 +81,10 @@ pub view Help() {
       <b>"Try another way. "</b>
       "While the square is paused, the minutes list who could meet next, and flag each meeting that would lose the right answer. Press one to hold it. After a failed trial, “Read what went wrong” puts that crowd's whole story in the minutes."
     </p>
+    <p>
+      <b>"Change who comes. "</b>
+      "While the square is paused, More and Fewer keep your place, and strike out only the lines that a smaller crowd hasn't the bodies for."
+    </p>
     <shortcuts.Sheet commands={commands}/>
     <button class="primary" on.click={@is_open = false}>"To the square"</button>
   </dialog.Dialog>
