@@ -75,7 +75,7 @@ spec fn is_in_reach(sitting: Sitting, census: Census) -> Bool {
 }
 
 pub fn Minutes.new(sitting: Sitting) -> Minutes {
-  require sitting.crowd.bodies == sitting.crowd.at_start
+  require sitting.crowd.bodies == sitting.crowd.at_start and sitting.meetings == 0
   claim result.sitting == sitting and result.lines == [Line { place: 0, meeting: none, sitting }]
 
   Minutes { sitting, lines: [Line { place: 0, meeting: none, sitting }] }
@@ -210,6 +210,11 @@ pub fn Minutes.hold(edit self, couple: Couple, foresight: Foresight) {
 // The new crowd holds the meetings so far again, so its minutes are as true as any others. The
 // later lines are dropped. Once its futures are known, `recall_marked_line` has to follow.
 pub fn Minutes.shift_turnout(edit self, kind: Kind, shift: Shift) -> Move {
+  claim @sitting.turnout == (old @sitting).turnout.shifted(kind, shift)
+  claim @sitting.motion == (old @sitting).motion and @sitting.rules == (old @sitting).rules
+  claim @sitting.meetings <= (old @sitting).meetings
+  claim every line in @lines { line.number() <= @sitting.meetings }
+
   (motion, rules) = (@sitting.motion, @sitting.rules)
   turnout = @sitting.turnout.shifted(kind, shift) else panic("the square can't take that crowd")
   start = Sitting(motion, turnout, rules)
@@ -224,6 +229,9 @@ pub fn Minutes.shift_turnout(edit self, kind: Kind, shift: Shift) -> Move {
 // With new counts, the meeting that loses the answer may be one whose line was left out.
 pub fn Minutes.recall_marked_line(edit self, foresight: Foresight) {
   require foresight.is_for(@sitting.rules, @sitting.answer())
+  claim @sitting == old @sitting
+  claim every line in old @lines { @lines.has(line) }
+  claim every line in @lines { (old @lines).has(line) or line.has_mark(foresight) }
 
   :found(reach) = foresight else return
   [start, oldest, ..] = @lines else return
@@ -232,14 +240,24 @@ pub fn Minutes.recall_marked_line(edit self, foresight: Foresight) {
     return
   }
 
-  left_out = written_up(start.sitting, @story[..oldest.number() - 1], oldest.place, foresight)
+  between = @story[start.number()..oldest.number() - 1]
+  left_out = written_up(start.sitting, between, oldest.place, foresight)
   marked = left_out.lines.first_where(line => line.is_marked(foresight))
     else panic("some meeting lost the answer")
+  prove start.number() < marked.number() < oldest.number()
   @lines.insert(1, marked)
 }
 
 // The minutes of a whole story, with only the lines that stay.
 fn written_up(start: Sitting, story: [Note], last_old_place: Int, foresight: Foresight) -> Minutes {
+  require start.crowd.bodies == start.crowd.at_start
+  claim is_same_case(result.sitting, start)
+  claim result.sitting.meetings == start.meetings + story.size
+  claim every line in result.lines {
+    line.number() <= result.sitting.meetings
+      and (line.meeting is none or line.number() > start.meetings)
+  }
+
   var line = Line { place: 0, meeting: none, sitting: start }
   var lines: List<Line> = [line]
   for note in story {

@@ -92,6 +92,8 @@ pub fn Sitting.meet(edit self, couple: Couple) {
 
 // Counts a meeting of these bodies, and its rule's use, without changing anyone.
 pub fn Sitting.count_meeting(edit self, arrived: Pair) {
+  claim @meetings == old @meetings + 1 and @crowd == old @crowd
+
   @meetings += 1
   if first_match(@rules, arrived) is some(at) { @rule_uses[at] += 1 }
 }

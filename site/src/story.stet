@@ -22,6 +22,14 @@ fn Move.new_place(self, creature: Size) -> Size? {
 // A newcomer joins the end of its kind. The one to go is whoever kept the body that it came with
 // for longest, or of several the last to come.
 pub fn who_moves(story: [Note], rules: [Rule], turnout: Turnout, kind: Kind, shift: Shift) -> Move {
+  // The horned have the first places in the crowd.
+  claim match result {
+    :comes(place) => shift == :more
+      and place == if kind == :horned { Int(turnout.horned) } else { turnout.size() }
+    :goes(place) =>
+      shift == :fewer and place < turnout.size() and (place < turnout.horned) == (kind == :horned)
+  }
+
   first = if kind == :horned { 0 } else { Int(turnout.horned) }
   if shift == :more { return :comes(first + turnout.count(kind)) }
   places = List.filled_by(turnout.count(kind), at => Size(first + at))
@@ -41,6 +49,8 @@ fn first_change(story: [Note], rules: [Rule], creature: Size) -> Int? {
 // it lacks the bodies for is struck out, since keeping that would leave a crowd that its starting
 // counts can't come to. From there on the story is another, so any such meeting is struck out.
 pub fn retold(story: [Note], rules: [Rule], take crowd: Crowd, move: Move) -> List<Note> {
+  claim result.size <= story.size
+
   var kept = List<Note>(), has_parted = false
   for note in story {
     usual = note.couple else {
@@ -66,6 +76,20 @@ pub fn retold(story: [Note], rules: [Rule], take crowd: Crowd, move: Move) -> Li
 // Each of the usual two keeps its part if it's there with the right body. Otherwise another stands
 // in.
 fn recast(bodies: [Body], pair: Pair, usual_first: Size?, usual_second: Size?) -> Couple? {
+  proved require usual_first is none or usual_first != usual_second
+  claim if result is some(couple) {
+    bodies[couple.first] == pair.first and bodies[couple.second] == pair.second
+  }
+
+  // A meeting is given up only when no two creatures could hold it.
+  claim if result is none {
+    every first in 0..bodies.size {
+      every second in 0..bodies.size {
+        first == second or bodies[first] != pair.first or bodies[second] != pair.second
+      }
+    }
+  }
+
   kept_second = if_it_has(bodies, pair.second, usual_second)
   first = if_it_has(bodies, pair.first, usual_first)
     else try anyone_with(bodies, pair.first, but: kept_second)
