@@ -84,7 +84,7 @@ seen to fail. So for now the minutes stay true, and some of the place is given u
 
 These are **proved**, for any rules that a player could write:
 
-- A meeting changes only its two participants, and the number of creatures never changes
+- A meeting changes only its two participants, and never the number of creatures
   (`crowd.stet`, `sitting.stet`).
 - The two become what the first rule that fits their bodies, either way round, makes of them. If
   none fits, nothing changes (`rules.stet`, `sitting.stet`).
@@ -111,10 +111,10 @@ These are **proved**, for any rules that a player could write:
   Showing the note is only tested.
 - A rule counts as never applying exactly when no two bodies would get to use it (`rules.stet`).
 - A meeting that changes someone gets a line with its rule, its bodies and the whole sitting as it
-  then is. No other line is added, and none is rewritten. Going back to a line restores just that
+  then is. It adds no other line, and rewrites none. Going back to a line restores just that
   sitting, with the same rules and starting counts, and any new meeting strikes out the later lines.
-  Short of that, the start and the marked line stay (`minutes.stet`). That the last 240 stay is only
-  tested.
+  Short of that, meetings leave the start and the marked line (`minutes.stet`). That the last 240
+  stay is only tested.
 - Once a crowd's futures are known, a line or a next meeting is marked exactly when the right answer
   is in reach before it and not after it. Until then, or if they're too many, none is. Rules that get
   a crowd right, as they must to pass, get no mark in it (`reach.stet`, `minutes.stet`).
@@ -122,6 +122,13 @@ These are **proved**, for any rules that a player could write:
   lost, at a marked line, if it was in reach at the start, and hopeless if it wasn't (`minutes.stet`).
 - Each next meeting could be held, and has its true rule and result. Whatever two creatures could do
   to each other is among them (`meeting.stet`). That none is there twice is only tested.
+- More or Fewer changes that kind's count by one and not the other's, and is refused exactly when
+  a kind would have more than 12 or fewer than none, or fewer than 2 would be left in all
+  (`motions.stet`).
+- When a place is kept, the crowd and every line have the new counts and the same motion and rules,
+  and no later line is left. So rules that get the new crowd right get no mark in it
+  (`minutes.stet`). The one who's chosen to go came as that kind (`story.stet`). How much is kept,
+  and that the right creature leaves the picture, are only tested.
 
 **Where the proofs stop.** They're about calls that return, so they don't rule out a panic or a
 hang. They don't cover the page's vars, views or painting, or the plaza, which picks who meets. They
@@ -167,6 +174,11 @@ These are **only tested**:
 - That the minutes give up only past the limit, that going back drops the meetings under way and
   leaves the trial, stamp and Undo alone, and that a pressed meeting is held that way round
   (`minutes_view.tests`, `chart_view.tests`).
+- That More and Fewer keep the bodies, lines, chart, meeting count and uses, strike out only what
+  the smaller crowd can't hold, and bring back a left-out line that the new counts mark. They're
+  compared with a slow model, in crowds of up to four (`shifting.tests`, `minutes.tests`).
+- That they drop what was under way, move nobody else, start a playing square over, and leave the
+  editor's rules, Undo, the trial and the stamp alone (`minutes_view.tests`, `plaza.tests`).
 - That the minutes work by keyboard, fit a phone and move no panel, and that only their sentence is
   marked as a status. They haven't been tried with a real screen reader.
 - What the page draws, says and saves, including that a pass prints the number of crowds tried.
@@ -190,7 +202,8 @@ These are **only tested**:
   several the last to come. The rest stay where they stand, and a newcomer takes a clear spot. If
   nobody has met yet, the crowd forms its opening ring again.
 - After More or Fewer, the minutes list the last 240 lines up to the crowd's place, and the line
-  that the new counts mark, even if those had been left out.
+  that the new counts mark, even if those had been left out. For that, every meeting since the start
+  is noted in memory. After 100,000 meetings that's about 15 MB, and a press takes about 0.6 s.
 - Each motion has its own Undo, until a reload or until another tab changes its rules.
 - A tab that missed another's edit drops the player's next one, and shows the newer rules instead.
 - If any of the saved work can't be read, all of it is set aside, and the page says so.
@@ -208,14 +221,15 @@ These are **only tested**:
 
 ## The code
 
-It's all in `site/src`, with each file's tests beside it. `replay.tests` spans several.
+It's all in `site/src`, with each file's tests beside it. `replay.tests` and `shifting.tests` span
+several.
 
 | Part | Files |
 |-|-|
 | Meetings | `body`, `rules`, `census`, `crowd`, `meeting` |
 | Judging | `futures`, `settling`, `judge`, `reach`, `trial` |
 | Puzzles | `motions`, `clerk`, `papers`, `wording` |
-| Mingling | `plaza`, `sitting`, `minutes`, `chart`, `stage` |
+| Mingling | `plaza`, `sitting`, `minutes`, `story`, `chart`, `stage` |
 | State | `workbench`, `square`, `outlook`, `court` |
 | Painting | `art`, `brush`, `scenery`, `figures` |
 | Views | `app`, and the rest |
