@@ -82,65 +82,75 @@ seen to fail. So for now the minutes stay true, and some of the place is given u
 
 ## The rules that it keeps
 
-These are **proved**, for any rules that a player could write:
+These are **proved**, for any rules that a player could write.
+
+*Meetings*
 
 - A meeting changes only its two participants, and never the number of creatures
   (`crowd.stet`, `sitting.stet`).
 - The two become what the first rule that fits their bodies, either way round, makes of them. If
   none fits, nothing changes (`rules.stet`, `sitting.stet`).
-- Each of the twelve motions' right answers is its condition, counted on the bodies that came. The
-  crowd in the square began with the bodies that it's judged by, and no meeting changes its right
-  answer (`motions.stet`, `sitting.stet`).
-- An etiquette passes only when each crowd of 2 to 12 has been tried, and each counts once. That's
-  88, or 82 for The Division, which leaves out the ties (`motions.stet`, `trial.stet`).
-- If a crowd is judged to end right, as all must for a pass, then whatever meetings have happened,
-  some further meetings bring everyone to the answer for its starting counts, and no meeting can
-  then change a vote (`trial.stet`, `settling.stet`).
-- The judge, which keeps only counts, gets the same counts from a meeting as the square does. So if
-  it says that a crowd ends right, no meetings in the square can put that out of reach
-  (`crowd.stet`, `sitting.stet`).
-- Recording a pass keeps the motion's shortest one. It keeps the trial's own rules, in order, exactly
-  when the motion has no stamp, or they're fewer than its stamp says, or as many as a stamp that has
-  no rules. The stamp then counts the kept rules. No other motion's stamp or kept rules change, and
-  nor does any editor's list (`papers.stet`).
-- Amending the saved papers replaces a motion's rules only if they're the ones that the edit began
-  from, and changes no other motion's, no stamp and no kept rules (`papers.stet`). That every edit
-  is saved that way is only tested.
-- A crowd of two or more is given a reason for a note exactly when it isn't on its motion's list for
-  the trial. The reason is its size if that's over 12, and otherwise the tie (`motions.stet`).
-  Showing the note is only tested.
-- A rule counts as never applying exactly when no two bodies would get to use it (`rules.stet`).
-- A meeting that changes someone gets a line with its rule, its bodies and the whole sitting as it
-  then is. It adds no other line, and rewrites none. Going back to a line restores just that
-  sitting, with the same rules and starting counts, and any new meeting strikes out the later lines.
-  Short of that, meetings leave the start and the marked line (`minutes.stet`). That the last 240
-  stay is only tested.
-- Once a crowd's futures are known, a line or a next meeting is marked exactly when the right answer
-  is in reach before it and not after it. Until then, or if they're too many, none is. Rules that get
-  a crowd right, as they must to pass, get no mark in it (`reach.stet`, `minutes.stet`).
-- Once they're known, the answer is said to be in reach exactly when it is. Otherwise it's said to be
-  lost, at a marked line, if it was in reach at the start, and hopeless if it wasn't (`minutes.stet`).
-- Each next meeting could be held, and has its true rule and result. Whatever two creatures could do
-  to each other is among them (`meeting.stet`). That none is there twice is only tested.
-- More or Fewer changes that kind's count by one and not the other's, and is refused exactly when
-  a kind would have more than 12 or fewer than none, or fewer than 2 would be left in all
-  (`motions.stet`).
-- When a place is kept, the crowd and every line have the new counts and the same motion and rules,
-  and no later line is left. So rules that get the new crowd right get no mark in it
-  (`minutes.stet`). The one who's chosen to go came as that kind (`story.stet`). How much is kept,
-  and that the right creature leaves the picture, are only tested.
+- A rule is said never to apply exactly when no two bodies would get to use it (`rules.stet`).
+- The right answer is the motion's condition, counted on the bodies that the crowd started with. No
+  meeting changes it (`motions.stet`, `sitting.stet`).
 
-**Where the proofs stop.** They're about calls that return, so they don't rule out a panic or a
-hang. They don't cover the page's vars, views or painting, or the plaza, which picks who meets. They
-show that a pass is deserved, but not that a failure is: a judge that failed everything would keep
-them all.
+*The trial*
+
+- Rules pass only when each crowd of 2 to 12 has been tried, and each counts once. That's 88, or 82
+  for The Division, which leaves out the ties (`motions.stet`, `trial.stet`).
+- A crowd gets a tick only if, whatever meetings have happened, some further ones bring everyone to
+  the right answer for good. A pass needs a tick for every crowd (`trial.stet`, `settling.stet`).
+- A tick holds in the square too: no meetings there can put that crowd's right answer out of reach
+  (`crowd.stet`, `sitting.stet`).
+- A crowd is called untried exactly when the trial leaves it out. The reason given is its size if
+  that's over 12, and otherwise the tie (`motions.stet`).
+
+*Saved work*
+
+- A stamp counts the motion's shortest pass. A pass's rules are kept, in order, exactly when it's the
+  first, or is shorter, or is as short as an old stamp that has no rules. It changes no other
+  motion's stamp or kept rules, and nothing in the editor (`papers.stet`).
+- An edit is saved only over the rules that it began from. It changes no other motion's rules, no
+  stamp and no kept rules (`papers.stet`).
+
+*The minutes*
+
+- A meeting that changes someone gets one line, with its rule, its two bodies and the crowd as it
+  then is. Going back to that line restores just that crowd, with the same rules and starting counts
+  (`minutes.stet`).
+- A new meeting strikes out any later lines, and rewrites none. Of the rest, the start and the marked
+  line always stay (`minutes.stet`). That any others stay isn't proved.
+- A line or a next meeting is marked exactly when the right answer is in reach before it and not
+  after it. So rules that get a crowd right get no mark in it. Nothing is marked while the page is
+  still working that out, or if there are too many futures to tell (`reach.stet`, `minutes.stet`).
+- Once it's worked out, the minutes say that the answer is in reach exactly when it is. If it isn't,
+  they say that it was lost at a marked line, or, if it was out of reach from the start, that these
+  rules can never get there (`minutes.stet`).
+- Each meeting under "Who could meet next" could be held, and has its true rule and result. Nothing
+  that two creatures could do to each other is missing (`meeting.stet`). That none is there twice is
+  only tested.
+
+*More and Fewer*
+
+- A press changes that kind's count by one, and not the other's. It's refused exactly when that would
+  leave a kind outside 0 to 12, or fewer than 2 in all (`motions.stet`).
+- When a paused square keeps its place, the crowd and every line are judged by the new starting
+  counts, under the same motion and rules, and no dimmed line is left. So rules that get the new
+  crowd right get no mark in it (`minutes.stet`).
+- The rest is only tested: how much is kept, that the one who leaves came as that kind, and that the
+  kept lines show the right rule, bodies and mark.
+
+**Where the proofs stop.** They're about the logic behind the page. That the page calls it rightly,
+and shows and saves its answers, is only tested, and so is the choice of who meets. They don't rule
+out a panic or a hang. They show that a pass is deserved, but not that a failure is: a trial that
+failed every crowd would keep them all.
 
 These are **checked at run time**, on every call:
 
 - The search for the meetings that settle a crowd isn't proved. Its result is checked, and it's that
   check which is proved to be enough.
-- The same goes for the searches that find what's in reach. The minutes also check that the futures
-  they're given are for the square's rules and answer, and have the crowd among them.
+- The same goes for the searches that find what's in reach. The minutes also check that the result
+  is for the square's rules, answer and crowd, and that a lost answer has a marked line to name.
 - Only a trial that has passed is recorded as a pass.
 - Saved work is read only if each stamp's kept rules are as many as it says. They aren't tried again.
 - A meeting in the square is between two different creatures of the crowd.
