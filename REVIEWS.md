@@ -61,3 +61,55 @@ README.md names each of these, and each could hurt a player.
 - **Damage to any saved work hides all of it.** With the saved text's last nine characters cut off,
   every motion's rules and stamp were gone. The page says that they're "set aside", but offers no
   way to get them back.
+
+## 2027-01-08, a second review, at 178805b
+
+I tried the built page in Chromium, where the review above hadn't looked. The code is the same, so
+that review's findings stand. These found nothing wrong, and nothing panicked:
+
+- *The trial.* I gave it 193 drawn sets of rules. A separate model agreed with all 4,621 seats that
+  I checked, in crowds of up to 12 with at most 2,500 censuses, and 386 replays came to their seat's
+  ending. The slowest trial took 27 s, on a busy machine. The clerk's rules passed every motion, and
+  settled crowds of up to 24 rightly, apart from The Division's ties, which the note warns of.
+- *Timing.* About 1,000 presses of More, Fewer, skips, lines and next meetings, half of them while
+  the page was still working out the futures. I checked those only for a panic. I also pressed old
+  lines at 10×, held Enter down on a next meeting, and changed motion during a trial.
+- *Input.* Dragging rules by mouse and by finger, Undo during a drag, pressing each of 24 creatures
+  on a desktop and a phone, the minutes by keyboard, and shortcuts while the help is open.
+- *The browser.* Blocked storage, a worker that can't load, a frozen tab, leaving and coming back,
+  reduced motion, and 120 rules.
+
+I tried windows from 320 to 1920 pixels wide, which found bug 2. I didn't try another browser or a
+screen reader. I have nothing to add to the list above for the owner to decide.
+
+### Bugs
+
+**1. A second introduction by body types can hold a meeting of other bodies than those pressed.**
+
+- *Input.* This is the ticket's case 3, without waiting. In The Majority, with the clerk's rules for
+  The Division, pause, choose 2 horned and 2 hoofed, and start over, at 1×. Below the chart, press
+  horned, hoofed, horned and hoofed, a quarter of a second apart. The first two take about a second
+  to walk to each other, so they haven't met yet.
+- *Right answer.* The other horned meets the other hoofed, who are both standing idle. That leaves
+  4 plain, with rule 1 used twice, and "Agreed, and right.", as case 3 says, and as it goes with 2 s
+  between presses. "How to play" says that pressing two body types tries that meeting. If the page
+  can't hold it yet, it should refuse the presses, as "Who could meet next" does.
+- *What it did.* It took the presses, and held the second meeting between two plain. The square had
+  1 horned, 1 hoofed and 2 plain at "2 meetings", with the rules used 1, 0 and 0 times, and the
+  chart said "Debating." The minutes had only line 1, so nothing said who had met. It did so in all
+  five tries, by mouse and by keyboard.
+- *Also.* It's enough for the third press to come before the first two meet, as it did with half a
+  second between presses. The pressed button then changes from horned to plain by itself, and
+  pressing hoofed holds a meeting of plain and hoofed, by rule 3.
+
+**2. In some windows, a replay plays with half of the square off the screen.** This one is small.
+
+- *Input.* In a window whose page is 1250 by 800, open The Rule of Three, take the clerk's rules,
+  and delete rule 6. Try every crowd, press "Read what went wrong", and then press the seat of
+  6 horned and 6 plain.
+- *Right answer.* The square comes into view, as it does when that seat is pressed from the top of
+  the page. README.md says to "press its seat to see that happen".
+- *What it did.* The top 56% of the square stayed above the window, with about half of the
+  creatures. Pressing the seat again didn't help, and nor did scrolling up 500 pixels. From the foot
+  of the page, "Watch it go wrong" showed only 44% to 62% of the square, in five windows from 1181
+  by 780 to 1250 by 800. It showed all of it at 1280 by 780.
