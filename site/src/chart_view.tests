@@ -1,6 +1,6 @@
 import test_tabs { BrowserTab, becomes_true, css, wait }
 import ./clerk
-import ./helpers { color_at, fidget, open_paused, store_rules }
+import ./helpers { color_at, fidget, open_crowd, open_paused, store_rules, text_of }
 import ./rules { Role, Rule }
 import ./slow_model { drawn_rules }
 
@@ -158,4 +158,51 @@ test "the keyboard can arrange any meeting, in either order, but none of a creat
   }
 
   expect tab.is_visible("Press two creatures to introduce them.")
+}
+
+fn press_bodies(tab: BrowserTab, names: [Str]) {
+  for name in names { tab.click(css(".legend button[data-tip='{name}']")) }
+}
+
+fn pressed(tab: BrowserTab) -> Text { text_of(tab, ".legend [aria-pressed=true]") }
+
+test "a second introduction is of the bodies pressed, however soon it follows the first" {
+  set_time_limit(2m)
+  tab = open_crowd(:majority, clerk.solution(:division), 2, 2)
+  tab.click("1×")
+  press_bodies(tab, ["horned", "hoofed", "horned"])
+  expect text_of(tab, ".meetings") == "0 meetings" and pressed(tab) == "2 horned"
+  if each(false, true) {
+    wait(4s)
+    expect text_of(tab, ".meetings") == "1 meeting" and pressed(tab) == "1 horned"
+  }
+
+  press_bodies(tab, ["hoofed"])
+  wait(6s)
+  expect text_of(tab, ".legend li") == "4 plain" and text_of(tab, ".meetings") == "2 meetings"
+  expect text_of(tab, ".uses") == "used 2 times | used 0 times | used 0 times"
+  expect mood(tab) == "Agreed, and right."
+}
+
+test "an introduction is dropped once nobody has one of its bodies" {
+  set_time_limit(2m)
+  tab = open_crowd(:majority, clerk.solution(:division), 1, 2)
+  tab.click("1×")
+  press_bodies(tab, ["horned", "hoofed", "horned", "hoofed"])
+  wait(6s)
+  expect text_of(tab, ".legend li") == "1 hoofed | 2 plain"
+  expect text_of(tab, ".meetings") == "1 meeting" and not tab.is_visible("Two are on their way…")
+  expect text_of(tab, ".uses") == "used 1 time | used 0 times | used 0 times"
+}
+
+test "a pressed body type is let go once nobody has it" {
+  set_time_limit(2m)
+  tab = open_crowd(:rumor, clerk.solution(:rumor), 1, 1)
+  press_bodies(tab, ["horned"])
+  tab.click("One meeting")
+  wait(1s)
+  expect text_of(tab, ".meetings") == "1 meeting" and pressed(tab) == ""
+  press_bodies(tab, ["winged"])
+  wait(1s)
+  expect text_of(tab, ".meetings") == "1 meeting" and pressed(tab) == "1 winged"
 }

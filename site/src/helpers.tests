@@ -94,6 +94,23 @@ pub fn open_paused(motion: Motion, rules: [Rule]) -> BrowserTab {
   tab
 }
 
+// The square is paused, at 10×.
+pub fn open_crowd(motion: Motion, rules: [Rule], horned: Int, others: Int) -> BrowserTab {
+  tab = open_paused(motion, rules)
+  tab.click("10×")
+  for at, shown in tab.texts(css(".stepper output")) {
+    (count, kind) = shown.cut(' ')
+    more = [horned, others][at] - (count.to_int() else panic("it begins with a count"))
+    for _ in 0..more.abs() {
+      tab.click("{if more > 0 { "More" } else { "Fewer" }} {kind else ""}")
+    }
+  }
+
+  tab
+}
+
+pub fn text_of(tab: BrowserTab, selector: Str) -> Text { tab.texts(css(selector)).join(" | ") }
+
 pub fn color_at(tab: BrowserTab, canvas: Str, x: F64, y: F64) -> Text {
   color = tab.color_at(css(canvas), x, y)
   "#{color.r.hex(2)}{color.g.hex(2)}{color.b.hex(2)}"

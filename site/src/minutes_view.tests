@@ -1,8 +1,8 @@
 import test_tabs { BrowserTab, becomes_true, css, wait }
 import ./clerk
 import ./helpers {
-  choose, color_at, fidget, lose_heart, open_paused, report, store_rules, tail_race,
-  try_every_crowd,
+  choose, color_at, fidget, lose_heart, open_crowd, open_paused, report, store_rules, tail_race,
+  text_of, try_every_crowd,
 }
 import ./motions { Motion }
 import ./rules { Role, Rule }
@@ -14,20 +14,6 @@ const wag: List<Rule> = [
   Rule(Role(has: [:tail], sheds: [:tail]), Role()),
   Rule(Role(grows: [:tail]), Role()),
 ]
-
-fn open_crowd(motion: Motion, rules: [Rule], horned: Int, others: Int) -> BrowserTab {
-  tab = open_paused(motion, rules)
-  tab.click("10×")
-  for at, shown in tab.texts(css(".stepper output")) {
-    (count, kind) = shown.cut(' ')
-    more = [horned, others][at] - (count.to_int() else panic("it begins with a count"))
-    for _ in 0..more.abs() {
-      tab.click("{if more > 0 { "More" } else { "Fewer" }} {kind else ""}")
-    }
-  }
-
-  tab
-}
 
 fn introduce(tab: BrowserTab, first: Str, second: Str) {
   for name in [first, second] { tab.click(css(".legend button[data-tip='{name}']")) }
@@ -74,8 +60,6 @@ fn is_in_sight(tab: BrowserTab, number: Int) -> Bool {
 }
 
 fn press_line(tab: BrowserTab, number: Int) { tab.click(css("#line-{number}")) }
-
-fn text_of(tab: BrowserTab, selector: Str) -> Text { tab.texts(css(selector)).join(" | ") }
 
 const in_reach = "The right answer is still in reach."
 const hopeless = "These rules can never bring this crowd to the right answer."
