@@ -71,7 +71,7 @@ pub view Chart() {
 
 // This is also the keyboard's way to introduce two creatures.
 view Legend() {
-  picked_body = square.picked.map(creature => square.sitting.crowd.bodies[creature])
+  picked_body = square.picked.map(guest => square.sitting.crowd.bodies[guest.creature])
 
   <ul class="legend" aria-label="Body types to introduce" tabindex="-1">
     for body in @census.bodies().reversed() key body.number() {

@@ -1,3 +1,4 @@
+import random
 import test_tabs { BrowserTab, becomes_true, css, wait }
 import ./clerk
 import ./helpers { color_at, fidget, open_crowd, open_paused, store_rules, text_of }
@@ -205,4 +206,28 @@ test "a pressed body type is let go once nobody has it" {
   press_bodies(tab, ["winged"])
   wait(1s)
   expect text_of(tab, ".meetings") == "1 meeting" and pressed(tab) == "1 winged"
+}
+
+// The square itself checks each meeting, and the pick, against the bodies that were pressed.
+test "no hurried presses bring other bodies, through play, pauses, steps and skips" {
+  set_time_limit(3m)
+  var rng = random.new(each(0..3))
+
+  // Every meeting changes someone, so a body that's pressed is soon gone.
+  tab = open_crowd(:rumor, fidget, 2, 2)
+  tab.click("3×")
+  for _ in 0..20 {
+    for _ in 0..1 + rng.below(5) {
+      tab.click(css(".legend li:nth-child({1 + rng.below(tab.count(css(".legend li")))}) button"))
+    }
+
+    match rng.below(5) {
+      0 => tab.click(if tab.is_visible("Play") { "Play" } else { "Pause" })
+      1 => tab.click("One meeting")
+      2 => tab.click("Skip 100 meetings")
+      else => {}
+    }
+
+    wait(200ms * rng.below(4))
+  }
 }

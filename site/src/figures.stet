@@ -17,7 +17,7 @@ pub fn paint(pen: Pen, scene: Scene) {
   pen.clear_rect(0, 0, scene.stage.width, scene.stage.height)
   pen.line_join = :round
   for encounter in scene.plaza.encounters {
-    if encounter.progress is none { paint_approach(pen, scene, encounter.couple) }
+    if encounter.progress is none { paint_approach(pen, scene, encounter.couple()) }
   }
 
   for creature in scene.plaza.everyone().sorted_by(it => scene.plaza.walkers[it].at.y) {
@@ -26,7 +26,7 @@ pub fn paint(pen: Pen, scene: Scene) {
 
   for encounter in scene.plaza.encounters {
     if encounter.progress is some(progress) {
-      paint_citation(pen, scene, encounter.couple, progress)
+      paint_citation(pen, scene, encounter.couple(), progress)
     }
   }
 }

@@ -2,6 +2,7 @@
 // any. Positions are in a disc whose radius is 1.
 import math { tau }
 import random
+import ./appointment { Appointment }
 import ./crowd { Couple }
 import ./story { Move }
 
@@ -16,15 +17,17 @@ pub data Point { x: F64, y: F64 }
 pub data Walker { at: Point, goal: Point, faces_left: Bool = false }
 
 // Two creatures on their way to each other. Once they've met, `progress` runs from 0 to 1.
-pub data Encounter { couple: Couple, progress: F64? = none }
+pub data Encounter { appointment: Appointment, progress: F64? = none }
+
+pub fn Encounter.couple(self) -> Couple { @appointment.couple }
 
 pub type Plaza {
   pub readonly walkers: List<Walker>,
   pub readonly encounters: List<Encounter> = [],
   // Meetings that come next, in order, before chance has its turn again.
-  agenda: List<Couple>,
+  agenda: List<Appointment>,
   // Meetings that the player asked for, which go ahead even during a pause.
-  requests: List<Couple> = [],
+  requests: List<Appointment> = [],
   // One decides who meets, and the other where they walk.
   lots: random.Rng,
   whims: random.Rng,
@@ -49,11 +52,16 @@ pub fn Plaza.new(size: Size, agenda: [Couple], seed: Int) -> Plaza {
     Walker { at, goal: at, faces_left: at.x > 0.0 }
   })
 
-  Plaza { walkers, agenda, lots: random.new(seed), whims: random.new(~seed) }
+  Plaza {
+    walkers,
+    agenda: agenda.map(couple => Appointment { couple }),
+    lots: random.new(seed),
+    whims: random.new(~seed),
+  }
 }
 
 pub fn Plaza.encounter_of(self, creature: Size) -> Encounter? {
-  @encounters.first_where(it => it.couple.first == creature or it.couple.second == creature)
+  @encounters.first_where(it => it.couple().first == creature or it.couple().second == creature)
 }
 
 // Whether any couple has been asked to meet or has set out to, and hasn't met yet.
@@ -62,9 +70,9 @@ pub fn Plaza.is_expecting(self) -> Bool {
 }
 
 // Moves time on, and returns the couples that have just met.
-pub fn Plaza.advance(edit self, seconds: F64, is_mingling: Bool) -> List<Couple> {
-  if @requests.first() is some(couple) {
-    if @try_to_begin(couple) { _ = @requests.remove(0) }
+pub fn Plaza.advance(edit self, seconds: F64, is_mingling: Bool) -> List<Appointment> {
+  if @requests.first() is some(request) {
+    if @try_to_begin(request) { _ = @requests.remove(0) }
   } else if is_mingling and @encounters.size < @walkers.size.ceil_div(4) {
     @begin_next()
   }
@@ -77,19 +85,19 @@ pub fn Plaza.advance(edit self, seconds: F64, is_mingling: Bool) -> List<Couple>
 }
 
 // The rest of the agenda is dropped, since it was planned for a crowd that's left to itself.
-pub fn Plaza.introduce(edit self, couple: Couple) {
+pub fn Plaza.introduce(edit self, appointment: Appointment) {
   @agenda.clear()
-  @requests.push(couple)
+  @requests.push(appointment)
 }
 
 pub fn Plaza.request_next(edit self) {
-  couple = if @agenda.is_empty() { @any_couple() } else { @agenda.remove(0) }
-  @requests.push(couple)
+  next = if @agenda.is_empty() { @draw_lots() } else { @agenda.remove(0) }
+  @requests.push(next)
 }
 
 // Those who haven't reached each other yet go back on the agenda, so a replay loses no meeting.
 pub fn Plaza.postpone(edit self) {
-  waiting = @encounters.filter(it => it.progress is none).map(it => it.couple)
+  waiting = @encounters.filter(it => it.progress is none).map(it => it.appointment)
   @agenda = waiting + @requests + @agenda
   @requests.clear()
   @encounters.retain(it => it.progress is not none)
@@ -119,7 +127,7 @@ pub fn Plaza.make_way(edit self, move: Move) {
 }
 
 // Returns the next `count` meetings at once, with no walking.
-pub fn Plaza.skip(edit self, count: Size) -> List<Couple> {
+pub fn Plaza.skip(edit self, count: Size) -> List<Appointment> {
   @postpone()
   @encounters.clear()
   for _ in 0..count { @request_next() }
@@ -133,26 +141,27 @@ pub fn Plaza.everyone(self) -> List<Size> {
 
 // Those who are busy are drawn too. Choosing among the free would rule out some runs of meetings,
 // and a crowd may need just those to settle.
-fn Plaza.any_couple(edit self) -> Couple {
+fn Plaza.draw_lots(edit self) -> Appointment {
   chosen = @lots.sample(@everyone(), 2)
-  Couple { first: chosen[0], second: chosen[1] }
+  Appointment { couple: Couple { first: chosen[0], second: chosen[1] } }
 }
 
 fn Plaza.is_free(self, creature: Size) -> Bool { @encounter_of(creature) is none }
 
 fn Plaza.begin_next(edit self) {
-  if @agenda.is_empty() { @agenda.push(@any_couple()) }
+  if @agenda.is_empty() { @agenda.push(@draw_lots()) }
   if @try_to_begin(@agenda[0]) { _ = @agenda.remove(0) }
 }
 
-fn Plaza.try_to_begin(edit self, couple: Couple) -> Bool {
+fn Plaza.try_to_begin(edit self, appointment: Appointment) -> Bool {
+  couple = appointment.couple
   if not @is_free(couple.first) or not @is_free(couple.second) { return false }
   (first, second) = (@walkers[couple.first].at, @walkers[couple.second].at)
   spot = @clear_spot(first.toward(second, first.distance_to(second) / 2.0))
   offset = if first.x < second.x { greeting_gap / 2.0 } else { -greeting_gap / 2.0 }
   @walkers[couple.first].goal = Point { ..spot, x: spot.x - offset }
   @walkers[couple.second].goal = Point { ..spot, x: spot.x + offset }
-  @encounters.push(Encounter { couple })
+  @encounters.push(Encounter { appointment })
   true
 }
 
@@ -187,10 +196,10 @@ fn Plaza.jostled(self, creature: Size, from: Point, seconds: F64) -> Point {
   Point { x: 0.0, y: 0.0 }.toward(at, 1.0)
 }
 
-fn Plaza.greet(edit self, seconds: F64) -> List<Couple> {
-  var met = List<Couple>()
+fn Plaza.greet(edit self, seconds: F64) -> List<Appointment> {
+  var met = List<Appointment>()
   for edit encounter in @encounters {
-    couple = encounter.couple
+    couple = encounter.couple()
     (first, second) = (@walkers[couple.first], @walkers[couple.second])
     if encounter.progress is some(progress) {
       encounter.progress = progress + seconds / greeting_seconds
@@ -198,7 +207,7 @@ fn Plaza.greet(edit self, seconds: F64) -> List<Couple> {
       encounter.progress = 0.0
       @walkers[couple.first].faces_left = second.at.x < first.at.x
       @walkers[couple.second].faces_left = first.at.x < second.at.x
-      met.push(couple)
+      met.push(encounter.appointment)
     }
   }
 

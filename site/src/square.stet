@@ -1,4 +1,5 @@
 // The crowd that's in the square now, and the passing of its time.
+import ./appointment { Appointment, Guest }
 import ./body { Body, Pair }
 import ./crowd { Couple }
 import ./minutes { Minutes }
@@ -29,13 +30,16 @@ pub var is_mingling = not Window.matches_media("(prefers-reduced-motion: reduce)
 pub var pace = 1
 
 // The creature that the player is about to introduce to another.
-pub var picked: Size? = none
+pub var picked: Guest? = none
 
 pub live is_expecting = @plaza.is_expecting()
 
 // The crowd lives by the rules that are on the workbench, and each creature has one walker.
 tested claim @sitting.motion == workbench.motion and @sitting.rules == workbench.etiquette
 tested claim @plaza.walkers.size == @sitting.crowd.bodies.size
+
+// A body type that's pressed never turns into another.
+tested claim if @picked is some(guest) { guest.fits(@sitting.crowd) }
 
 // A crowd that had lived under two etiquettes would say nothing about either, so it starts over.
 task follow_workbench {
@@ -105,21 +109,27 @@ pub fn go_back_to(number: Int) {
   @minutes.go_back_to(number)
 }
 
+pub fn pick(creature: Size?) { invite(creature.map(it => Guest { creature: it })) }
+
+// Creatures with the same body are all alike, so any that isn't picked already will do.
+pub fn pick_one_with(body: Body) {
+  (bodies, taken) = (@sitting.crowd.bodies, @picked?.creature)
+  found = @plaza.everyone().first_where(creature => bodies[creature] == body and taken != creature)
+  invite(found.map(creature => Guest { creature, body }))
+}
+
 // The second creature to be picked meets the first. Picking nobody, or the same one, lets go.
-pub fn pick(creature: Size?) {
+fn invite(guest: Guest?) {
   first = @picked else {
-    @picked = creature
+    @picked = guest
     return
   }
 
   @picked = none
-  if creature is some(second) and second != first { @plaza.introduce(Couple { first, second }) }
-}
-
-// Creatures with the same body are all alike, so any that isn't picked already will do.
-pub fn pick_one_with(body: Body) {
-  bodies = @sitting.crowd.bodies
-  pick(@plaza.everyone().first_where(creature => bodies[creature] == body and @picked != creature))
+  if guest is some(second) and second.creature != first.creature {
+    couple = Couple { first: first.creature, second: second.creature }
+    @plaza.introduce(Appointment { couple, first_body: first.body, second_body: second.body })
+  }
 }
 
 // Until a meeting that's under way has been held, there's no telling what bodies the two would
@@ -127,7 +137,8 @@ pub fn pick_one_with(body: Body) {
 pub fn arrange(pair: Pair) {
   if @is_expecting { return }
   @picked = none
-  @plaza.introduce(@sitting.crowd.cast(@sitting.rules, [pair])[0])
+  couple = @sitting.crowd.cast(@sitting.rules, [pair])[0]
+  @plaza.introduce(Appointment { couple, first_body: pair.first, second_body: pair.second })
 }
 
 pub fn advance(seconds: F64) {
@@ -139,10 +150,11 @@ pub fn advance(seconds: F64) {
   }
 }
 
-fn hold(meetings: [Couple]) {
-  for couple in meetings {
+fn hold(meetings: [Appointment]) {
+  for appointment in meetings {
+    if not appointment.fits(@sitting.crowd) { panic("those aren't the bodies that were pressed") }
     if @minutes.has_later_lines() { @takes += 1 }
     foresight = outlook.foresight
-    @minutes.hold(couple, foresight)
+    @minutes.hold(appointment.couple, foresight)
   }
 }

@@ -78,7 +78,7 @@ fn animate(canvas: HTMLCanvasElement) {
       stage: @stage,
       sitting: square.sitting,
       plaza: square.plaza,
-      picked: square.picked,
+      picked: square.picked?.creature,
       time: square.seconds_passed,
     })
   }
