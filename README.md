@@ -60,6 +60,9 @@ seen to fail. So for now the minutes stay true, and some of the place is given u
   dimmed lines are dropped. While the square is playing, they start it over.
 - **A press of More or Fewer changes that kind's count by one,** and not the other's, up to 12 of
   each and down to 2 in all. It changes no rule, Undo, trial result or stamp.
+- **A body type that's pressed is exactly the body brought to that meeting,** whether the square is
+  paused or playing. Once nobody has it, the pick or the meeting is dropped, and no other takes its
+  place. A creature that's pressed in the square comes with whatever body it then has.
 - **The three limits of the browser's storage,** which are listed below, are accepted.
 
 ## How to play
@@ -236,7 +239,7 @@ several.
 
 | Part | Files |
 |-|-|
-| Meetings | `body`, `rules`, `census`, `crowd`, `meeting` |
+| Meetings | `body`, `rules`, `census`, `crowd`, `meeting`, `appointment` |
 | Judging | `futures`, `settling`, `judge`, `reach`, `trial` |
 | Puzzles | `motions`, `clerk`, `papers`, `wording` |
 | Mingling | `plaza`, `sitting`, `minutes`, `story`, `chart`, `stage` |

@@ -230,4 +230,23 @@ test "no hurried presses bring other bodies, through play, pauses, steps and ski
 
     wait(200ms * rng.below(4))
   }
+
+  // Each introduction is held or dropped in the end.
+  if tab.is_visible("Pause") { tab.click("Pause") }
+  for at in [1, 2, 1, 2, 1, 2] { tab.click(css(".legend li:nth-child({at}) button")) }
+  expect tab.is_visible("Two are on their way…")
+  expect becomes_true(10s, () => not tab.is_visible("Two are on their way…"))
+}
+
+test "an introduction keeps its bodies while the square plays, and through a pause or a skip" {
+  set_time_limit(3m)
+  tab = open_crowd(:majority, clerk.solution(:division), 2, 2)
+  tab.click("1×")
+  press_bodies(tab, ["horned", "hoofed", "horned", "hoofed"])
+  for button in each<List<Text>>(["Play"], ["Play", "Pause", "Play"], ["Skip 100 meetings"]) {
+    tab.click(button)
+  }
+
+  expect becomes_true(8s, () => mood(tab) == "Agreed, and right.")
+  expect text_of(tab, ".lines .heading") == "The start | Meeting 1 Rule 1 | Meeting 2 Rule 1"
 }

@@ -20,3 +20,10 @@ test "a creature can't meet itself" {
 test "wings are counted whatever other limbs they come with" (bodies: List<Body>) {
   expect Census.of(bodies).winged() == bodies.count(body => body.wing)
 }
+
+test "nobody stands in to meet itself" {
+  twins = Pair { first: horned, second: horned }
+  expect recast([plain, horned, hoofed], twins, none, 1) is none
+  expect recast([plain, horned, hoofed], twins, 1, 2) is none
+  expect recast([horned, horned], twins, none, 0) == Couple { first: 1, second: 0 }
+}

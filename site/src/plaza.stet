@@ -95,6 +95,13 @@ pub fn Plaza.request_next(edit self) {
   @requests.push(next)
 }
 
+// Changes or drops the meetings that are waiting. Those under way stay, since nobody else can meet
+// their two.
+pub fn Plaza.revise(edit self, revised: fn(Appointment) -> Appointment?) {
+  @requests = @requests.filter_map(revised)
+  @agenda = @agenda.filter_map(revised)
+}
+
 // Those who haven't reached each other yet go back on the agenda, so a replay loses no meeting.
 pub fn Plaza.postpone(edit self) {
   waiting = @encounters.filter(it => it.progress is none).map(it => it.appointment)

@@ -100,7 +100,10 @@ pub fn step() {
   @plaza.request_next()
 }
 
-pub fn skip_ahead() { hold(@plaza.skip(meetings_in_a_skip)) }
+// One meeting can change who has the bodies for the next, so they're taken one by one.
+pub fn skip_ahead() {
+  for _ in 0..meetings_in_a_skip { hold(@plaza.skip(1)) }
+}
 
 pub fn go_back_to(number: Int) {
   @is_mingling = false
@@ -156,5 +159,10 @@ fn hold(meetings: [Appointment]) {
     if @minutes.has_later_lines() { @takes += 1 }
     foresight = outlook.foresight
     @minutes.hold(appointment.couple, foresight)
+
+    // What was asked for by body type follows the body, and not the creature who had it.
+    crowd = @sitting.crowd
+    @plaza.revise(waiting => waiting.recast(crowd))
+    if @picked is some(guest) { @picked = guest.recast(crowd) }
   }
 }

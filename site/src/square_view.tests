@@ -103,6 +103,17 @@ test "pressing two creatures introduces them, but pressing one twice or the grou
   expect meetings(tab) == "1 meeting"
 }
 
+test "a creature that's pressed in the square stays picked, and comes with the body that it has" {
+  set_time_limit(2m)
+  tab = open_with_two()
+  press_at(tab, 675.0, 200.0)
+  tab.click("Skip 100 meetings")
+  expect tab.texts(css(".legend [aria-pressed=true]")) == ["1 winged"]
+  tab.click(css(".legend [data-tip=horned]"))
+  wait(4s)
+  expect meetings(tab) == "101 meetings"
+}
+
 test "a new crowd forgets who was picked" {
   tab = open_with_two()
   press_at(tab, 675.0, 200.0)

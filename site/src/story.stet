@@ -1,7 +1,7 @@
 // A crowd's meetings, noted briefly enough that none need be left out, and how a crowd with one
 // more or one fewer would hold them.
-import ./body { Body, Pair }
-import ./crowd { Couple, Crowd }
+import ./body { Pair }
+import ./crowd { Couple, Crowd, recast }
 import ./motions { Kind, Shift, Turnout }
 import ./rules { Rule, outcome }
 
@@ -71,40 +71,4 @@ pub fn retold(story: [Note], rules: [Rule], take crowd: Crowd, move: Move) -> Li
   }
 
   kept
-}
-
-// Each of the usual two keeps its part if it's there with the right body. Otherwise another stands
-// in.
-fn recast(bodies: [Body], pair: Pair, usual_first: Size?, usual_second: Size?) -> Couple? {
-  proved require usual_first is none or usual_first != usual_second
-  claim if result is some(couple) {
-    bodies[couple.first] == pair.first and bodies[couple.second] == pair.second
-  }
-
-  // A meeting is given up only when no two creatures could hold it.
-  claim if result is none {
-    every first in 0..bodies.size {
-      every second in 0..bodies.size {
-        first == second or bodies[first] != pair.first or bodies[second] != pair.second
-      }
-    }
-  }
-
-  kept_second = if_it_has(bodies, pair.second, usual_second)
-  first = if_it_has(bodies, pair.first, usual_first)
-    else try anyone_with(bodies, pair.first, but: kept_second)
-  second = kept_second else try anyone_with(bodies, pair.second, but: first)
-  Couple { first, second }
-}
-
-fn if_it_has(bodies: [Body], body: Body, creature: Size?) -> Size? {
-  if bodies[try creature] == body { creature } else { none }
-}
-
-fn anyone_with(bodies: [Body], body: Body, but: Size? = none) -> Size? {
-  for creature, its_body in bodies {
-    if its_body == body and but != creature { return creature }
-  }
-
-  none
 }

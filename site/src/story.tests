@@ -1,4 +1,3 @@
-import ./body { hoofed, horned, plain }
 import ./clerk
 import ./motions { Motion }
 
@@ -63,11 +62,4 @@ test "after a line is struck out, only the meetings that the crowd has the bodie
   couples: List<(Size, Size)> = [(0, 3), (0, 3), (1, 2), (1, 2), (1, 3)]
   expect shift(:majority, clerk.solution(:division), turnout, couples, :others, :fewer)
     == (:goes(3), "1+2 idle")
-}
-
-test "nobody stands in to meet itself" {
-  twins = Pair { first: horned, second: horned }
-  expect recast([plain, horned, hoofed], twins, none, 1) is none
-  expect recast([plain, horned, hoofed], twins, 1, 2) is none
-  expect recast([horned, horned], twins, none, 0) == Couple { first: 1, second: 0 }
 }
