@@ -481,6 +481,36 @@ test "when everyone of a kind has changed, Fewer strikes out the line that it ca
   expect standing(tab) == in_reach
 }
 
+fn open_three_horns() -> BrowserTab {
+  tab = open_crowd(:odd, clerk.solution(:odd), 3, 9)
+  introduce(tab, "horned", "horned")
+  introduce(tab, "horned", "plain")
+  tab
+}
+
+test "Fewer gives up an early line to keep nine later ones" {
+  set_time_limit(2m)
+  tab = open_three_horns()
+  for _ in 0..8 { introduce(tab, "horned, winged", "plain") }
+  expect text_of(tab, ".meetings") == "10 meetings"
+  tab.click("Fewer horned")
+  expect legend(tab) == "1 horned, winged | 9 winged | 1 horned"
+  expect text_of(tab, ".meetings") == "9 meetings"
+  expect text_of(tab, ".uses") == "used 0 times | used 9 times | used 0 times"
+  expect every_title(tab) == ["The start"] + titled(1, 9)
+  expect every_title(tab, "li:has(.mark)").is_empty()
+  expect text_of(tab, ".answer b") == "no wings" and standing(tab) == in_reach
+}
+
+test "of two lines that can't both stay, Fewer keeps the earlier" {
+  set_time_limit(2m)
+  tab = open_three_horns()
+  expect text_of(tab, ".meetings") == "2 meetings"
+  tab.click("Fewer horned")
+  expect legend(tab) == "1 tailed | 10 plain" and text_of(tab, ".meetings") == "1 meeting"
+  expect text_of(tab, ".uses") == "used 1 time | used 0 times | used 0 times"
+}
+
 test "More and Fewer drop the meetings under way, a pick and the rest of a replay" {
   set_time_limit(2m)
   tab = open_paused(:rumor, clerk.draft(:rumor))
