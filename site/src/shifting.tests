@@ -4,6 +4,7 @@ import ./body { Body, Pair, horned }
 import ./census { Census }
 import ./clerk
 import ./crowd { Couple }
+import ./futures { eventful_pairs }
 import ./helpers { lose_heart }
 import ./judge { survey }
 import ./minutes { Line, Minutes }
@@ -24,17 +25,53 @@ fn without(bodies: [Body], body: Body) -> List<Body>? {
   bodies[..at] + bodies[at + 1..]
 }
 
+fn after_meeting(rules: [Rule], bodies: [Body], pair: Pair) -> List<Body>? {
+  parted = outcome(rules, pair)
+  rest = try without(try without(bodies, pair.first), pair.second)
+  (rest + [parted.first, parted.second]).sorted_by(body => body.number())
+}
+
+// A choice of lines, with a 1 for each that's kept and a 0 for each that's struck out. The better
+// of two keeps more, or else has the earlier 1.
+data Choice { kept: Int, marks: Text }
+
+Choice is Ordered
+
+// Carries the best choice so far for each crowd that some choice leads to.
+fn best_choice(rules: [Rule], came: [Body], lines: [Pair]) -> Choice {
+  var best = Map<List<Body>, Choice>()
+  best[came] = Choice { kept: 0, marks: "" }
+  for pair in lines {
+    var next = Map<List<Body>, Choice>()
+    for bodies, choice in best {
+      struck = Choice { ..choice, marks: choice.marks + "0" }
+      if next.get_or_insert(bodies, struck) < struck { next[bodies] = struck }
+      after = after_meeting(rules, bodies, pair) else continue
+      kept = Choice { kept: choice.kept + 1, marks: choice.marks + "1" }
+      if next.get_or_insert(after, kept) < kept { next[after] = kept }
+    }
+
+    best = next
+  }
+
+  best.values().max() else panic("striking out every line is a choice")
+}
+
 fn tell(rules: [Rule], came: [Body], pairs: [Pair]) -> Tale {
+  marks = best_choice(rules, came, pairs.filter(pair => outcome(rules, pair) != pair)).marks
   var now = Moment { number: 0, bodies: came, uses: List.filled(rules.size, 0), is_line: true }
-  var tale = Tale { pairs: [], moments: [now] }, has_struck_a_line = false
+  var tale = Tale { pairs: [], moments: [now] }, lines = 0, has_struck_a_line = false
   for pair in pairs {
-    parted = outcome(rules, pair)
-    now.is_line = parted != pair
-    if without(now.bodies, pair.first) is some(others)
-        and without(others, pair.second) is some(rest) {
-      now.bodies = rest + [parted.first, parted.second]
-    } else if now.is_line or has_struck_a_line {
+    now.is_line = outcome(rules, pair) != pair
+    if now.is_line { lines += 1 }
+    if now.is_line and marks[lines - 1] == '0' {
       has_struck_a_line = true
+      continue
+    }
+
+    if after_meeting(rules, now.bodies, pair) is some(after) {
+      now.bodies = after
+    } else if has_struck_a_line {
       continue
     }
 
@@ -174,4 +211,81 @@ test "More and Fewer agree with a slow model, through meetings and goings back" 
   }
 
   expect seen.size == Event.all.size
+}
+
+// The lines that are kept by the best choice that the crowd can hold, of all 2^n of them.
+fn best_of_all(rules: [Rule], came: [Body], lines: [Pair]) -> List<Pair> {
+  var best = List<Pair>()
+
+  // The first line has the highest bit, so of two that keep as many, the better comes first.
+  for choice in reverse 0..1 << lines.size {
+    var bodies: List<Body>? = came, kept = List<Pair>()
+    for at, pair in lines {
+      if (choice >> (lines.size - 1 - at)) % 2 == 0 { continue }
+      bodies = after_meeting(rules, bodies else break, pair)
+      kept.push(pair)
+    }
+
+    if bodies is not none and kept.size > best.size { best = kept }
+  }
+
+  best
+}
+
+fn lines_of(minutes: Minutes) -> List<Pair> {
+  minutes.listed(:tangled).filter_map(line => line.meeting?.arrived)
+}
+
+test "no other choice of lines keeps more than Fewer does, or as many and an earlier one" {
+  set_time_limit(3m)
+  var shortened = 0
+  for seed in 0..360 {
+    var rng = random.new(seed)
+    motion = Motion.all[seed % 12]
+    rules = if seed % 5 == 0 { drawn_rules(seed) } else { clerk.solution(motion) }
+    turnout = Turnout { horned: 1 + rng.below(4), others: 2 + rng.below(7) }
+    var minutes = Minutes(Sitting(motion, turnout, rules))
+    for _ in 0..40 {
+      two = rng.sample(List.filled_by(turnout.size(), at => Size(at)), 2)
+      if minutes.current().place == 9 { break }
+      minutes.hold(Couple { first: two[0], second: two[1] }, :tangled)
+    }
+
+    before = lines_of(minutes)
+    _ = minutes.shift_turnout(Kind.all[rng.below(2)], :fewer)
+    expect lines_of(minutes) == best_of_all(rules, minutes.sitting.crowd.at_start, before)
+    if lines_of(minutes).size < before.size { shortened += 1 }
+  }
+
+  expect shortened > 100
+}
+
+// Holds only meetings that change someone, until there are 240 or there can be no more.
+fn busy_sitting(start: Sitting, seed: Int) -> Minutes {
+  var rng = random.new(seed), minutes = Minutes(start)
+  while minutes.sitting.meetings < 240 {
+    crowd = copy minutes.sitting.crowd
+    pairs = eventful_pairs(crowd.census(), start.rules)
+    if pairs.is_empty() { break }
+    minutes.hold(crowd.cast(start.rules, [pairs[rng.below(pairs.size)]])[0], :tangled)
+  }
+
+  minutes
+}
+
+test "Fewer makes the best choice of as many as 240 lines, in crowds of 12" {
+  set_time_limit(3m)
+  var longest = 0
+  for seed in 0..48 {
+    motion = Motion.all[seed % 12]
+    rules = if seed < 36 { clerk.solution(motion) } else { drawn_rules(seed) }
+    turnout = Turnout { horned: 5 + seed % 5, others: 7 - seed % 5 }
+    var minutes = busy_sitting(Sitting(motion, turnout, rules), seed)
+    before = lines_of(minutes)
+    _ = minutes.shift_turnout(Kind.all[seed / 12 % 2], :fewer)
+    expect lines_of(minutes) == tell(rules, minutes.sitting.crowd.at_start, before).pairs
+    longest = max(longest, before.size)
+  }
+
+  expect longest == 240
 }
