@@ -12,21 +12,6 @@ nobody can count, such as whether the horned outnumber the hoofed. A wing is a v
 
 It's written in Stet, whose pages are experimental. It has been tried only in Chromium.
 
-## A question for the owner
-
-**What should Fewer do when the story needs everyone who came as that kind?** Say that two horned
-have each cancelled a hoofed. If one just vanished, the square would have three plain creatures that
-1 horned and 2 hoofed can never come to. The minutes would be false, and rules that passed could be
-seen to fail. So for now the minutes stay true, and some of the place is given up:
-
-- The smaller crowd holds the same meetings, in order. Where one of the two has left, or now has
-  another body, anyone with the right body stands in.
-- A line for which there's nobody is struck out, so the other creature doesn't change there. That
-  meeting and its rule's use no longer count, and later meetings' numbers move up. More doesn't
-  bring it back.
-- Meetings that changed nobody all still count, up to the first line that's struck out. After it,
-  only those that the smaller crowd has the bodies for do.
-
 ## What the owner decided
 
 - **A stamp keeps the rules that earned it,** in their order: exactly those that passed the motion's
@@ -58,6 +43,13 @@ seen to fail. So for now the minutes stay true, and some of the place is given u
   Fewer sends away one who came as that kind, from the chart and every line too. All that's judged
   follows the new counts, as does Start over. Meetings under way, the rest of a replay, a pick and
   dimmed lines are dropped. While the square is playing, they start it over.
+- **True minutes come first.** A line that the smaller crowd can't keep is struck out, with no notice
+  and no way back. That meeting and its rule's use no longer count, and later meetings' numbers move
+  up. More doesn't bring it back.
+- **Fewer keeps the most lines that the smaller crowd can hold,** in their order, each between the
+  same two body types as before. Of two ways that keep as many, it takes the one that keeps the
+  earliest line on which they differ. Where working that out would take more than about a second, it
+  uses a simpler rule. The limit is given below.
 - **A press of More or Fewer changes that kind's count by one,** and not the other's, up to 12 of
   each and down to 2 in all. It changes no rule, Undo, trial result or stamp.
 - **A body type that's pressed is exactly the body brought to that meeting,** whether the square is
@@ -78,8 +70,7 @@ seen to fail. So for now the minutes stay true, and some of the place is given u
 5. Read **The minutes**, which flag the meeting that lost the right answer. Press a line, or **Back**
    and **Forward**, to return to it. Then press one of the meetings that could come next, to try
    another way. The arrow keys move between lines. While the square is paused, **More** and
-   **Fewer** keep your place, and strike out only the lines that a smaller crowd hasn't the
-   bodies for.
+   **Fewer** keep your place, and Fewer strikes out as few lines as it can, for good.
 6. Once you've passed, try for fewer rules. **Restore my passing rules**, below the list, brings
    back your shortest pass.
 
@@ -214,6 +205,13 @@ These are **only tested**:
 - Fewer sends away the one of its kind who kept the body that it came with for longest, or of
   several the last to come. The rest stay where they stand, and a newcomer takes a clear spot. If
   nobody has met yet, the crowd forms its opening ring again.
+- In a line that's kept, where one of the two has left, or now has another body, anyone with the
+  right body stands in.
+- **Fewer's search has a limit of 50 million steps.** Each line of the whole story, listed or not,
+  takes a step for each count of bodies that some choice of the earlier lines leads to. The first
+  time that its pair could meet in such a count takes 100 more. That allows any 240 lines under the
+  clerk's rules in a crowd of up to 12, and took at most 0.9 s when measured. Past it, Fewer takes
+  the lines in turn, and keeps each that the smaller crowd then has the bodies for.
 - After More or Fewer, the minutes list the last 240 lines up to the crowd's place, and the line
   that the new counts mark, even if those had been left out. For that, every meeting since the start
   is noted in memory. After 100,000 meetings that's about 15 MB, and a press takes about 0.6 s.
@@ -242,7 +240,7 @@ several.
 | Meetings | `body`, `rules`, `census`, `crowd`, `meeting`, `appointment` |
 | Judging | `futures`, `settling`, `judge`, `reach`, `trial` |
 | Puzzles | `motions`, `clerk`, `papers`, `wording` |
-| Mingling | `plaza`, `sitting`, `minutes`, `story`, `chart`, `stage` |
+| Mingling | `plaza`, `sitting`, `minutes`, `story`, `salvage`, `chart`, `stage` |
 | State | `workbench`, `square`, `outlook`, `court` |
 | Painting | `art`, `brush`, `scenery`, `figures` |
 | Views | `app`, and the rest |

@@ -46,10 +46,12 @@ pub fn eventful_pairs(census: Census, rules: [Rule]) -> List<Pair> {
 }
 
 // Numbers each census in the order that it's found.
-type Catalog { censuses: List<Census> = [], numbers: Map<Census, Size> = Map() }
+pub type Catalog { pub readonly censuses: List<Census>, numbers: Map<Census, Size> }
   claim every census, number in @numbers { number < @censuses.size and @censuses[number] == census }
 
-fn Catalog.number(edit self, census: Census) -> Size {
+pub fn Catalog.new() -> Catalog { Catalog { censuses: [], numbers: Map() } }
+
+pub fn Catalog.number(edit self, census: Census) -> Size {
   claim result < @censuses.size and @censuses[result] == census
   claim extends(@censuses, old @censuses) and @censuses.size <= old @censuses.size + 1
 
@@ -85,7 +87,7 @@ pub fn explore(rules: [Rule], start: Census, limit: Size) -> Futures? {
     futures.censuses.first() == start and futures.is_complete(rules)
   }
 
-  var catalog = Catalog {}
+  var catalog = Catalog()
   _ = catalog.number(start)
   var steps = List<List<Step>>()
   while steps.size < catalog.censuses.size {

@@ -4,6 +4,7 @@ import ./body { Pair }
 import ./crowd { Couple, Crowd, recast }
 import ./motions { Kind, Shift, Turnout }
 import ./rules { Rule, outcome }
+import ./salvage { lines_to_keep, step_limit }
 
 // If the meeting changed nobody, it doesn't matter who held it, and there's no couple.
 pub data Note { arrived: Pair, couple: Couple? }
@@ -45,13 +46,37 @@ fn first_change(story: [Note], rules: [Rule], creature: Size) -> Int? {
   })
 }
 
-// The story as `crowd`, which is the starting crowd after the move, would hold it. A change that
-// it lacks the bodies for is struck out, since keeping that would leave a crowd that its starting
-// counts can't come to. From there on the story is another, so any such meeting is struck out.
-pub fn retold(story: [Note], rules: [Rule], take crowd: Crowd, move: Move) -> List<Note> {
+// The story as `crowd`, which is the starting crowd after the move, would hold it, with as many of
+// its lines as can stay. If finding those would take more than `limit` steps, each line stays that
+// the crowd has the bodies for when its turn comes.
+pub fn retold(
+  story: [Note],
+  rules: [Rule],
+  crowd: Crowd,
+  move: Move,
+  limit: Int = step_limit,
+) -> List<Note> {
   claim result.size <= story.size
 
-  var kept = List<Note>(), has_parted = false
+  lines = story.filter(note => note.couple is not none).map(note => note.arrived)
+  in_turn = held_again(story, rules, crowd, move, List.filled(lines.size, true))
+  if in_turn.count(note => note.couple is not none) == lines.size { return in_turn }
+  best = lines_to_keep(rules, crowd.census(), lines, limit) else return in_turn
+  held_again(story, rules, crowd, move, best)
+}
+
+// A line is struck out if it isn't wanted, or if the crowd lacks the bodies for it. From there on
+// the story is another, so any meeting that it lacks the bodies for is struck out.
+fn held_again(
+  story: [Note],
+  rules: [Rule],
+  take crowd: Crowd,
+  move: Move,
+  is_wanted: [Bool],
+) -> List<Note> {
+  claim result.size <= story.size
+
+  var kept = List<Note>(), lines = 0, has_parted = false
   for note in story {
     usual = note.couple else {
       if not has_parted or recast(crowd.bodies, note.arrived, none, none) is not none {
@@ -61,8 +86,9 @@ pub fn retold(story: [Note], rules: [Rule], take crowd: Crowd, move: Move) -> Li
       continue
     }
 
+    lines += 1
     (first, second) = (move.new_place(usual.first), move.new_place(usual.second))
-    if recast(crowd.bodies, note.arrived, first, second) is some(couple) {
+    if is_wanted[lines - 1] and recast(crowd.bodies, note.arrived, first, second) is some(couple) {
       crowd.meet(rules, couple.first, couple.second)
       kept.push(Note { ..note, couple })
     } else {

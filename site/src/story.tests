@@ -9,6 +9,7 @@ fn shift(
   couples: [(Size, Size)],
   kind: Kind,
   way: Shift,
+  limit: Int = step_limit,
 ) -> (Move, Text) {
   var crowd = Crowd(motion.bodies(turnout)), story = List<Note>()
   for (first, second) in couples {
@@ -20,7 +21,7 @@ fn shift(
 
   move = who_moves(story, rules, turnout, kind, way)
   start = Crowd(motion.bodies(turnout.shifted(kind, way) else panic("it's within the limits")))
-  words = retold(story, rules, start, move).map(note => {
+  words = retold(story, rules, start, move, limit: limit).map(note => {
     couple = note.couple else return "idle"
     "{couple.first}+{couple.second}"
   })
@@ -62,4 +63,11 @@ test "after a line is struck out, only the meetings that the crowd has the bodie
   couples: List<(Size, Size)> = [(0, 3), (0, 3), (1, 2), (1, 2), (1, 3)]
   expect shift(:majority, clerk.solution(:division), turnout, couples, :others, :fewer)
     == (:goes(3), "1+2 idle")
+}
+
+test "past the limit, each line stays that the crowd has the bodies for when its turn comes" {
+  (rules, turnout) = (clerk.solution(:odd), Turnout { horned: 3, others: 3 })
+  couples: List<(Size, Size)> = [(0, 1), (2, 3), (2, 4), (0, 3), (2, 5)]
+  expect shift(:odd, rules, turnout, couples, :horned, :fewer) == (:goes(2), "0+2 0+3 0+4")
+  expect shift(:odd, rules, turnout, couples, :horned, :fewer, limit: 10) == (:goes(2), "0+1")
 }
