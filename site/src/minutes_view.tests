@@ -511,6 +511,26 @@ test "of two lines that can't both stay, Fewer keeps the earlier" {
   expect text_of(tab, ".uses") == "used 1 time | used 0 times | used 0 times"
 }
 
+test "meetings that changed nobody stop counting, with their rule's uses, once their two can't meet" {
+  set_time_limit(2m)
+  tab = open_crowd(:division, clerk.solution(:division), 2, 2)
+  for _ in 0..3 { introduce(tab, "hoofed", "hoofed") }
+  expect text_of(tab, ".uses") == "used 0 times | used 0 times | used 3 times"
+  for _ in 0..2 {
+    tab.click("Fewer hoofed")
+    expect text_of(tab, ".meetings") == "0 meetings"
+    expect text_of(tab, ".uses") == "used 0 times | used 0 times | used 0 times"
+  }
+
+  for _ in 0..2 { tab.click("More hoofed") }
+  introduce(tab, "hoofed", "hoofed")
+  introduce(tab, "horned", "hoofed")
+  tab.click("Fewer hoofed")
+  expect legend(tab) == "1 horned | 2 plain" and text_of(tab, ".meetings") == "1 meeting"
+  expect titles(tab) == ["The start", "Meeting 1"]
+  expect text_of(tab, ".uses") == "used 1 time | used 0 times | used 0 times"
+}
+
 test "More and Fewer drop the meetings under way, a pick and the rest of a replay" {
   set_time_limit(2m)
   tab = open_paused(:rumor, clerk.draft(:rumor))
