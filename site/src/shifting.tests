@@ -60,21 +60,12 @@ fn best_choice(rules: [Rule], came: [Body], lines: [Pair]) -> Choice {
 fn tell(rules: [Rule], came: [Body], pairs: [Pair]) -> Tale {
   marks = best_choice(rules, came, pairs.filter(pair => outcome(rules, pair) != pair)).marks
   var now = Moment { number: 0, bodies: came, uses: List.filled(rules.size, 0), is_line: true }
-  var tale = Tale { pairs: [], moments: [now] }, lines = 0, has_struck_a_line = false
+  var tale = Tale { pairs: [], moments: [now] }, lines = 0
   for pair in pairs {
     now.is_line = outcome(rules, pair) != pair
     if now.is_line { lines += 1 }
-    if now.is_line and marks[lines - 1] == '0' {
-      has_struck_a_line = true
-      continue
-    }
-
-    if after_meeting(rules, now.bodies, pair) is some(after) {
-      now.bodies = after
-    } else if has_struck_a_line {
-      continue
-    }
-
+    if now.is_line and marks[lines - 1] == '0' { continue }
+    now.bodies = after_meeting(rules, now.bodies, pair) else continue
     now.number += 1
     if first_match(rules, pair) is some(at) { now.uses[at] += 1 }
     tale.pairs.push(pair)

@@ -92,6 +92,8 @@ pub fn Sitting.meet(edit self, couple: Couple) {
 
 // Counts a meeting of these bodies, and its rule's use, without changing anyone.
 pub fn Sitting.count_meeting(edit self, arrived: Pair) {
+  // Nothing else raises the counts, so all that's counted could have been held, in that order.
+  proved require @crowd.census().can_meet(arrived)
   claim @meetings == old @meetings + 1 and @crowd == old @crowd
 
   @meetings += 1
