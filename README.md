@@ -50,6 +50,9 @@ It's written in Stet, whose pages are experimental. It has been tried only in Ch
   same two body types as before. Of two ways that keep as many, it takes the one that keeps the
   earliest line on which they differ. Where working that out would take more than about a second, it
   uses a simpler rule. The limit is given below.
+- **Every meeting that the square counts is one that its starting crowd could have held,** in that
+  order. So after Fewer, a meeting that changed nobody stays exactly when the smaller crowd has its
+  two bodies at that point of the kept story. Such meetings have no say in which lines are kept.
 - **A press of More or Fewer changes that kind's count by one,** and not the other's, up to 12 of
   each and down to 2 in all. It changes no rule, Undo, trial result or stamp.
 - **A body type that's pressed is exactly the body brought to that meeting,** whether the square is

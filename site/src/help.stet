@@ -83,7 +83,7 @@ pub view Help() {
     </p>
     <p>
       <b>"Change who comes. "</b>
-      "While the square is paused, More and Fewer keep your place. Fewer keeps as many lines as the smaller crowd can hold, and strikes out the rest for good. If the story is too long and tangled for that, it keeps each line that it can, in turn."
+      "While the square is paused, More and Fewer keep your place. Fewer keeps as many lines as the smaller crowd can hold, and strikes out the rest for good. If the story is too long and tangled for that, it keeps each line that it can, in turn. A meeting that changed nobody still counts only if the smaller crowd has its two bodies."
     </p>
     <shortcuts.Sheet commands={commands}/>
     <button class="primary" on.click={@is_open = false}>"To the square"</button>

@@ -193,10 +193,7 @@ pub fn Minutes.hold(edit self, couple: Couple, foresight: Foresight) {
   crowd = @sitting.crowd
   meeting = Meeting(@sitting.rules, crowd.census(), crowd.pair(couple.first, couple.second))
   @sitting.meet(couple)
-  @story.push(Note {
-    arrived: meeting.arrived,
-    couple: if meeting.changes_someone() { couple } else { none },
-  })
+  @story.push(Note { arrived: meeting.arrived, couple, is_line: meeting.changes_someone() })
 
   if not meeting.changes_someone() { return }
   @lines.push(Line { place: place + 1, meeting, sitting: @sitting })
@@ -221,7 +218,7 @@ pub fn Minutes.shift_turnout(edit self, kind: Kind, shift: Shift) -> Move {
   so_far = @story[..@sitting.meetings]
   move = who_moves(so_far, rules, @sitting.turnout, kind, shift)
   story = retold(so_far, rules, start.crowd, move)
-  last_old_place = max(0, story.count(note => note.couple is not none) - recent_lines)
+  last_old_place = max(0, story.count(note => note.is_line) - recent_lines)
   self = written_up(start, story, last_old_place, :pending)
   move
 }
@@ -261,8 +258,9 @@ fn written_up(start: Sitting, story: [Note], last_old_place: Int, foresight: For
   var line = Line { place: 0, meeting: none, sitting: start }
   var lines: List<Line> = [line]
   for note in story {
-    couple = note.couple else {
-      line.sitting.count_meeting(note.arrived)
+    couple = note.couple
+    if not note.is_line {
+      line.sitting.meet(couple)
       continue
     }
 

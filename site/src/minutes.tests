@@ -76,15 +76,15 @@ test "one more is in every line and in the whole chart, and the later lines are 
   expect minutes.sitting.rule_uses == [1, 0, 1]
 }
 
-test "one fewer leaves the counts alone, unless it takes a line with it" {
+test "one fewer takes the meetings that needed it off the counts, and later ones move up" {
   var minutes = tie()
   hold_all(edit minutes, [(2, 3), (0, 2), (0, 2)])
   _ = minutes.shift_turnout(:others, :fewer)
-  expect minutes.sitting.crowd.bodies == [plain, horned, plain] and numbers(minutes) == [0, 2]
-  expect minutes.sitting.meetings == 3 and minutes.sitting.rule_uses == [1, 0, 1]
+  expect minutes.sitting.crowd.bodies == [plain, horned, plain] and numbers(minutes) == [0, 1]
+  expect minutes.sitting.meetings == 2 and minutes.sitting.rule_uses == [1, 0, 0]
   _ = minutes.shift_turnout(:others, :fewer)
   expect minutes.sitting.crowd.bodies == [horned, horned] and numbers(minutes) == [0]
-  expect minutes.sitting.meetings == 1 and minutes.sitting.rule_uses == [0, 0, 1]
+  expect minutes.sitting.meetings == 0 and minutes.sitting.rule_uses == [0, 0, 0]
 }
 
 test "a long story keeps its last 240 lines through one more, each with its whole chart" {

@@ -114,7 +114,7 @@ fn differ_by_one(smaller: [Line], larger: [Line], came: Body) -> Bool {
   for at in 0..larger[0].sitting.crowd.bodies.size {
     is_the_one = larger.all(line => {
       bodies = line.sitting.crowd.bodies
-      other = smaller.first_where(it => it.number() == line.number())
+      other = smaller.first_where(it => it.place == line.place)
       bodies[at] == came
         and (other is none or other?.sitting.crowd.bodies == bodies[..at] + bodies[at + 1..])
     })
@@ -132,6 +132,16 @@ fn has_bystander(lines: [Line], came: Body) -> Bool {
     meeting.before.count(came)
       > Int(meeting.arrived.first == came) + Int(meeting.arrived.second == came)
   })
+}
+
+// Whether no meeting at all needs everyone who has this body, even one that changed nobody.
+fn can_spare_one(tale: Tale, body: Body) -> Bool {
+  for at, pair in tale.pairs {
+    needed = Int(pair.first == body) + Int(pair.second == body)
+    if tale.moments[at].bodies.count(it => it == body) <= needed { return false }
+  }
+
+  true
 }
 
 type Event = more | spared_one | stood_in | struck_out | recalled
@@ -177,7 +187,8 @@ fn wander(start: Sitting, seed: Int, edit seen: Set<Event>) {
       expect is_kept and differ_by_one(so_far, after, came)
       seen.add(:more)
     } else if was.meetings <= 240 and has_bystander(so_far, came) {
-      expect is_kept and after.size == so_far.size and differ_by_one(after, so_far, came)
+      expect after.size == so_far.size and differ_by_one(after, so_far, came)
+      expect is_kept == can_spare_one(tell(rules, was.crowd.at_start, pairs), came)
       seen.add(:spared_one)
     } else {
       seen.add(if is_kept { :stood_in } else { :struck_out })

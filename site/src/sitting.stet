@@ -75,6 +75,11 @@ pub fn Sitting.meet(edit self, couple: Couple) {
   claim @answer() == old @answer()
   claim @motion == old @motion and @turnout == old @turnout and @rules == old @rules
   claim @meetings == old @meetings + 1
+  claim every at in 0..@rule_uses.size {
+    @rule_uses[at] == (old @rule_uses)[at] + Int(first_match(@rules, arrived) == at)
+  }
+
+  claim (old @crowd.census()).can_meet(arrived)
   claim @crowd.census() == (old @crowd.census()).after(@rules, arrived)
 
   before = @crowd.pair(couple.first, couple.second)
@@ -90,8 +95,8 @@ pub fn Sitting.meet(edit self, couple: Couple) {
   if @record.size > longest_record { _ = @record.remove(0) }
 }
 
-// Counts a meeting of these bodies, and its rule's use, without changing anyone.
-pub fn Sitting.count_meeting(edit self, arrived: Pair) {
+// Counts a meeting of these bodies, and its rule's use.
+fn Sitting.count_meeting(edit self, arrived: Pair) {
   // Nothing else raises the counts, so all that's counted could have been held, in that order.
   proved require @crowd.census().can_meet(arrived)
   claim @meetings == old @meetings + 1 and @crowd == old @crowd

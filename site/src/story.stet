@@ -6,8 +6,8 @@ import ./motions { Kind, Shift, Turnout }
 import ./rules { Rule, outcome }
 import ./salvage { lines_to_keep, step_limit }
 
-// If the meeting changed nobody, it doesn't matter who held it, and there's no couple.
-pub data Note { arrived: Pair, couple: Couple? }
+// A meeting has a line in the minutes if it changed someone.
+pub data Note { arrived: Pair, couple: Couple, is_line: Bool }
 
 // A place in the crowd that's taken or given up. Those after it move along.
 pub type Move = comes(Size) | goes(Size)
@@ -40,7 +40,8 @@ pub fn who_moves(story: [Note], rules: [Rule], turnout: Turnout, kind: Kind, shi
 
 fn first_change(story: [Note], rules: [Rule], creature: Size) -> Int? {
   story.find_where(note => {
-    couple = note.couple else return false
+    if not note.is_line { return false }
+    couple = note.couple
     (couple.first == creature and outcome(rules, note.arrived).first != note.arrived.first)
       or (couple.second == creature and outcome(rules, note.arrived).second != note.arrived.second)
   })
@@ -58,15 +59,14 @@ pub fn retold(
 ) -> List<Note> {
   claim result.size <= story.size
 
-  lines = story.filter(note => note.couple is not none).map(note => note.arrived)
+  lines = story.filter(note => note.is_line).map(note => note.arrived)
   in_turn = held_again(story, rules, crowd, move, List.filled(lines.size, true))
-  if in_turn.count(note => note.couple is not none) == lines.size { return in_turn }
+  if in_turn.count(note => note.is_line) == lines.size { return in_turn }
   best = lines_to_keep(rules, crowd.census(), lines, limit) else return in_turn
   held_again(story, rules, crowd, move, best)
 }
 
-// A line is struck out if it isn't wanted, or if the crowd lacks the bodies for it. From there on
-// the story is another, so any meeting that it lacks the bodies for is struck out.
+// A meeting stays exactly when the crowd then has its two bodies, unless it's an unwanted line.
 fn held_again(
   story: [Note],
   rules: [Rule],
@@ -76,24 +76,17 @@ fn held_again(
 ) -> List<Note> {
   claim result.size <= story.size
 
-  var kept = List<Note>(), lines = 0, has_parted = false
+  var kept = List<Note>(), lines = 0
   for note in story {
-    usual = note.couple else {
-      if not has_parted or recast(crowd.bodies, note.arrived, none, none) is not none {
-        kept.push(note)
-      }
-
-      continue
+    if note.is_line {
+      lines += 1
+      if not is_wanted[lines - 1] { continue }
     }
 
-    lines += 1
-    (first, second) = (move.new_place(usual.first), move.new_place(usual.second))
-    if is_wanted[lines - 1] and recast(crowd.bodies, note.arrived, first, second) is some(couple) {
-      crowd.meet(rules, couple.first, couple.second)
-      kept.push(Note { ..note, couple })
-    } else {
-      has_parted = true
-    }
+    (first, second) = (move.new_place(note.couple.first), move.new_place(note.couple.second))
+    couple = recast(crowd.bodies, note.arrived, first, second) else continue
+    if note.is_line { crowd.meet(rules, couple.first, couple.second) }
+    kept.push(Note { ..note, couple })
   }
 
   kept

@@ -15,15 +15,14 @@ fn shift(
   for (first, second) in couples {
     arrived = crowd.pair(first, second)
     crowd.meet(rules, first, second)
-    is_change = crowd.pair(first, second) != arrived
-    story.push(Note { arrived, couple: if is_change { Couple { first, second } } else { none } })
+    is_line = crowd.pair(first, second) != arrived
+    story.push(Note { arrived, couple: Couple { first, second }, is_line })
   }
 
   move = who_moves(story, rules, turnout, kind, way)
   start = Crowd(motion.bodies(turnout.shifted(kind, way) else panic("it's within the limits")))
   words = retold(story, rules, start, move, limit: limit).map(note => {
-    couple = note.couple else return "idle"
-    "{couple.first}+{couple.second}"
+    if note.is_line { "{note.couple.first}+{note.couple.second}" } else { "idle" }
   })
 
   (move, words.join(" "))
@@ -44,8 +43,13 @@ test "one who has never changed is the one to go, and the last of several" {
   expect shift_tie([(0, 1)], :others, :fewer) == (:goes(3), "0+1")
 }
 
-test "a meeting that changed nobody still counts when one of its two has gone" {
-  expect shift_tie([(2, 3), (0, 2)], :others, :fewer) == (:goes(3), "idle 0+2")
+test "a meeting that changed nobody stays exactly when the crowd then has its two bodies" {
+  expect shift_tie([(2, 3), (0, 2)], :others, :fewer) == (:goes(3), "0+2")
+
+  // With a third hoofed, another stands in, until a horn has cancelled it.
+  (rules, turnout) = (clerk.solution(:division), Turnout { horned: 1, others: 3 })
+  expect shift(:majority, rules, turnout, [(2, 3), (0, 1), (2, 3)], :others, :fewer)
+    == (:goes(3), "idle 0+1")
 }
 
 test "another stands in for one who changed others, but never changed itself" {
