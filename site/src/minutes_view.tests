@@ -54,6 +54,16 @@ fn every_title(tab: BrowserTab, kind: Str = "li") -> List<Text> {
   panic("the list never came to its start")
 }
 
+fn scroll_to_line(tab: BrowserTab, number: Int) {
+  for _ in 0..100 {
+    if tab.count(css("#line-{number}")) == 1 { return }
+    tab.scroll_by(css(".lines"), 0, -400)
+    wait(200ms)
+  }
+
+  panic("the list has no such line")
+}
+
 fn is_in_sight(tab: BrowserTab, number: Int) -> Bool {
   (line, list) = (tab.bounding_box(css("#line-{number}")), tab.bounding_box(css(".lines")))
   list.y - 1.0 <= line.y <= list.y + list.height - line.height + 1.0
@@ -172,6 +182,24 @@ test "the list follows the latest line, says what's left out, and takes the char
   tab.click("Skip 100 meetings")
   expect line_count(tab) == 101 and text_of(tab, ".left-out") == ""
   expect is_in_sight(tab, 100)
+}
+
+test "a meeting after going back lists the last 240 lines of the story as it then stands" {
+  set_time_limit(3m)
+  (line, oldest, notice) = each((62, 1, ""), (280, 42, "41 earlier lines are left out."))
+  tab = open_crowd(:seconder, wag, 1, 1)
+  for _ in 0..3 { tab.click("Skip 100 meetings") }
+  scroll_to_line(tab, line)
+  press_line(tab, line)
+  tab.click("One meeting")
+  wait(1s)
+  expect text_of(tab, ".left-out") == notice and is_in_sight(tab, line + 1)
+  expect every_title(tab) == ["The start"] + titled(oldest, line + 1)
+
+  // An odd number of meetings leaves one tail, and an even number none.
+  press_line(tab, oldest)
+  expect text_of(tab, ".meetings") == oldest.with_noun("meeting", "meetings")
+  expect tab.texts(css(".legend li", showing: "tailed")).size == oldest % 2
 }
 
 type Restart = button | count | rule | seat | motion | reload
