@@ -53,12 +53,12 @@ test "the start and the last 240 lines are kept" {
   expect numbers(wagging(241)) == [0] + span(2, 241)
 }
 
-test "the oldest line that's kept has its whole chart, and lines that were left out stay out" {
+test "the oldest line that's kept has its whole chart, and a meeting there brings back those before it" {
   var minutes = wagging(600)
   minutes.go_back_to(361)
   expect minutes.sitting.record.map(entry => entry.meeting) == span(122, 361)
   hold_all(edit minutes, [(0, 1)])
-  expect numbers(minutes) == [0, 361, 362]
+  expect numbers(minutes) == [0] + span(123, 362)
   minutes.go_back_to(0)
   hold_all(edit minutes, [(0, 1)])
   expect numbers(minutes) == [0, 1]
@@ -129,7 +129,7 @@ test "the line that new counts mark is recalled, however long ago it was left ou
 }
 
 // A slow model of the minutes. It keeps every couple that has met, and works out all else afresh.
-type Diary { start: Sitting, couples: List<Couple> = [], held: Size = 0, left_out: Size = 0 }
+type Diary { start: Sitting, couples: List<Couple> = [], held: Size = 0 }
 
 // The sitting at the start, and after each meeting.
 fn Diary.sittings(self) -> List<Sitting> {
@@ -161,7 +161,6 @@ fn compare_with_diary(start: Sitting, seed: Int) -> (Bool, Bool) {
       minutes.go_back_to(diary.held)
     } else {
       diary.couples.truncate(diary.held)
-      diary.left_out = min(diary.left_out, changes(diary.sittings()).size)
       for _ in 0..[1, 1, 2, 150][rng.below(4)] {
         two = rng.sample(span(0, start.turnout.size() - 1), 2)
         couple = Couple { first: two[0], second: two[1] }
@@ -175,14 +174,14 @@ fn compare_with_diary(start: Sitting, seed: Int) -> (Bool, Bool) {
     sittings = diary.sittings()
     is_open = sittings.map(it => in_reach.get(it.crowd.bodies) == true)
     changed = changes(sittings)
-    diary.left_out = max(diary.left_out, changed.size - 240)
     marked = changed.filter(at => turn >= known_from and is_open[at - 1] and not is_open[at])
-    recent = changed[diary.left_out..]
+    recent = changed[max(0, changed.size - 240)..]
     listed = minutes.listed(foresight)
     expect minutes.sitting == sittings[diary.held]
     expect listed.map(line => line.number())
       == [0] + marked.filter(at => not recent.has(at)) + recent
     expect listed.all(line => line.sitting == sittings[line.number()])
+    expect listed.all(line => line.place == changed.count(at => at <= line.number()))
     expect listed.filter(line => line.is_marked(foresight)).map(line => line.number()) == marked
     expect match minutes.standing(foresight) {
       :pending => turn < known_from
@@ -193,7 +192,7 @@ fn compare_with_diary(start: Sitting, seed: Int) -> (Bool, Bool) {
     }
 
     was_lost = was_lost or not marked.is_empty()
-    was_long = was_long or diary.left_out > 0
+    was_long = was_long or changed.size > 240
   }
 
   (was_lost, was_long)
