@@ -31,7 +31,7 @@ It's written in Stet, whose pages are experimental. It has been tried only in Ch
   Going back to a line pauses the square, and gives each creature exactly the body that it had then,
   with that moment's meeting count, rules' uses, chart and ending. The crowd is still judged by its
   starting counts, and no rule, Undo, trial result or stamp changes. Later lines stay until a new
-  meeting is held. Starting over clears the minutes, and they aren't saved.
+  meeting is held, and then the last 240 are those of the story as it now stands. Starting over clears the minutes, and they aren't saved.
 - **A line is marked exactly when the right answer was in reach before that meeting and not after
   it.** It's in reach while some further meetings could bring everyone to it for good. So rules that
   passed never get a mark in a crowd that was tried. The marked line always stays. If the starting

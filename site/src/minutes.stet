@@ -12,7 +12,7 @@ pub const recent_lines = 240
 
 pub data Line {
   // The start is line 0, and has no meeting. Lines that are left out still count.
-  place: Int,
+  place: Size,
   meeting: Meeting?,
   // The whole sitting as it was just afterward.
   sitting: Sitting,
@@ -171,9 +171,10 @@ pub fn Minutes.hold(edit self, couple: Couple, foresight: Foresight) {
     }
   }
 
-  // No other line is added or rewritten, and the later ones are gone.
+  // No line is rewritten, and the later ones are gone. If there were any, earlier ones may be back.
   claim every line in @lines {
     ((old @lines).has(line) and line.number() <= was.meetings)
+      or (old @has_later_lines() and line.number() <= was.meetings and is_missing(line, old @lines))
       or (line.sitting == @sitting and @sitting.crowd.bodies != was.crowd.bodies)
   }
 
@@ -185,23 +186,60 @@ pub fn Minutes.hold(edit self, couple: Couple, foresight: Foresight) {
     }
   }
 
-  (place, held) = (@current().place, @sitting.meetings)
-  @lines.retain(line => line.number() <= held)
-  @last_old_place = min(@last_old_place, place)
-  @story.truncate(held)
-
   crowd = @sitting.crowd
   meeting = Meeting(@sitting.rules, crowd.census(), crowd.pair(couple.first, couple.second))
+  place = @current().place + Int(meeting.changes_someone())
+  last_old_place = max(0, place - recent_lines)
+  @strike_out_later_lines(last_old_place)
+
   @sitting.meet(couple)
   @story.push(Note { arrived: meeting.arrived, couple, is_line: meeting.changes_someone() })
-
   if not meeting.changes_someone() { return }
-  @lines.push(Line { place: place + 1, meeting, sitting: @sitting })
-  last_old_place = max(@last_old_place, place + 1 - recent_lines)
-  @last_old_place = last_old_place
+  @lines.push(Line { place, meeting, sitting: @sitting })
+  spec newest = @lines[@lines.size - 1]
+  prove @lines.has(newest) and newest.place > last_old_place
 
   // Until the futures are known, any old line may turn out to be the marked one.
   if foresight is not :pending { let_go(edit @lines, last_old_place, foresight) }
+  prove @lines.has(newest)
+}
+
+// In the shorter story, some lines that were left out may be recent again.
+fn Minutes.strike_out_later_lines(edit self, last_old_place: Int) {
+  claim @sitting == old @sitting and @last_old_place == last_old_place
+  claim every line in old @lines { line.number() > @sitting.meetings or @lines.has(line) }
+  claim every line in @lines {
+    line.number() <= @sitting.meetings
+      and ((old @lines).has(line) or (old @has_later_lines() and is_missing(line, old @lines)))
+  }
+
+  has_gap = @has_later_lines() and last_old_place < @last_old_place
+  held = @sitting.meetings
+  @lines.retain(line => line.number() <= held)
+  @story.truncate(held)
+  @last_old_place = last_old_place
+  if not has_gap { return }
+
+  start = Sitting(@sitting.motion, @sitting.turnout, @sitting.rules)
+  for line in take written_up(start, @story, last_old_place, :pending).lines {
+    put_back(edit @lines, line)
+  }
+}
+
+spec fn is_missing(line: Line, lines: [Line]) -> Bool {
+  every other in lines { other.number() != line.number() }
+}
+
+fn put_back(edit lines: List<Line>, take line: Line) {
+  proved require are_in_order(lines)
+  claim are_in_order(lines)
+  claim every other in old lines { lines.has(other) }
+  claim every other in lines {
+    (old lines).has(other) or (other == line and is_missing(line, old lines))
+  }
+
+  at = lines.find_where(other => other.number() >= line.number()) else lines.size
+  if lines.get(at)?.number() != line.number() { lines.insert(at, line) }
 }
 
 // The new crowd holds the meetings so far again, so its minutes are as true as any others. The
