@@ -1,4 +1,4 @@
-import test_tabs { becomes_true, css, open_tab, wait }
+import test_tabs { BrowserTab, becomes_true, css, open_tab, wait }
 import ./clerk
 import ./helpers { choose, open_paused, report, try_every_crowd }
 import ./rules { Role, Rule }
@@ -155,4 +155,32 @@ test "a failure leaves the map where it was, and its last row is in reach before
   wait(400ms)
   last_row = tab.bounding_box("12 horned and 0 plain: always ends right")
   expect last_row.y + last_row.height <= 800.0
+}
+
+// The clerk's rules for The Rule of Three fail without their last.
+fn open_failed_threes() -> BrowserTab {
+  tab = open_paused(:threes, clerk.solution(:threes)[..5])
+  try_every_crowd(tab)
+  tab
+}
+
+fn shows_whole_picture(tab: BrowserTab, window_height: Int) -> Bool {
+  wait(400ms)
+  box = tab.bounding_box(css("#crowd"))
+  box.y >= 0.0 and box.y + box.height <= F64(window_height)
+}
+
+test "a replay that's begun from beside the minutes has the whole square in view" {
+  set_time_limit(3m)
+  tab = open_failed_threes()
+  for (width, height, button) in [
+    (1250, 800, css(".seat[aria-label^='6 horned and 6 plain']")),
+    (1181, 780, "Watch it go wrong"),
+  ] {
+    tab.resize(width, height)
+    tab.click("Read what went wrong")
+    expect not shows_whole_picture(tab, height)
+    tab.click(button)
+    expect shows_whole_picture(tab, height)
+  }
 }
