@@ -184,3 +184,32 @@ test "a replay that's begun from beside the minutes has the whole square in view
     expect shows_whole_picture(tab, height)
   }
 }
+
+test "a replay brings the whole picture into view from anywhere, in any window that's tall enough" {
+  set_time_limit(5m)
+  tab = open_failed_threes()
+  for width in [390, 800, 1000, 1200, 1366, 1500] {
+    tab.resize(width, 800)
+    just_enough = (tab.bounding_box(css("#crowd")).height.to_int() else panic("it's drawn")) + 4
+    for height in [just_enough, 780, 1000] {
+      tab.resize(width, height)
+      for scroll in [-5000.0, 600.0, 5000.0] {
+        // A key press scrolls nothing, as a click on a button that's out of sight would.
+        tab.focus("Watch it go wrong")
+        tab.scroll_by("Watch it go wrong", 0, scroll)
+        tab.press("enter")
+        expect shows_whole_picture(tab, height)
+      }
+    }
+  }
+}
+
+test "a replay leaves the page where it is if the square is already in view beside the minutes" {
+  set_time_limit(2m)
+  tab = open_failed_threes()
+  tab.resize(1366, 900)
+  tab.click("Read what went wrong")
+  minutes = tab.bounding_box(css("#minutes"))
+  tab.click("Watch it go wrong")
+  expect shows_whole_picture(tab, 900) and tab.bounding_box(css("#minutes")) == minutes
+}
