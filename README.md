@@ -58,6 +58,8 @@ It's written in Stet, whose pages are experimental. It has been tried only in Ch
 - **A body type that's pressed is exactly the body brought to that meeting,** whether the square is
   paused or playing. Once nobody has it, the pick or the meeting is dropped, and no other takes its
   place. A creature that's pressed in the square comes with whatever body it then has.
+- **A replay brings the whole picture of the square into view,** from a seat or from **Watch it go
+  wrong**, wherever the page was scrolled to, in any window that's tall enough for it.
 - **The three limits of the browser's storage,** which are listed below, are accepted.
 
 ## How to play

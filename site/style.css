@@ -42,7 +42,7 @@ main > .alert { margin-bottom: 14px; }
 
 .chamber {
   display: grid; grid-template-columns: 460px minmax(0, 1fr); grid-template-rows: auto 1fr; align-items: start; gap: 14px;
-  margin: 0; padding: 0;
+  margin: 0; padding: 0; scroll-margin-top: 10px;
 }
 
 .desk { display: grid; gap: 14px; }

@@ -2,6 +2,7 @@
 import worker
 import ./motions { Turnout }
 import ./square
+import ./square_view
 import ./trial { Trial }
 import ./workbench
 
@@ -43,7 +44,7 @@ pub fn watch(turnout: Turnout) {
   }
 
   if not square.is_mingling { square.pause_or_play() }
-  Window.scroll_into_view("square")
+  square_view.bring_into_view()
 }
 
 pub fn read_what_went_wrong(turnout: Turnout) {

@@ -26,6 +26,22 @@ pub view Square() {
   </section>
 }
 
+pub action bring_into_view() {
+  restart if running
+
+  await next_draw()
+  picture = document.element("canvas#crowd")
+  document.element("section#square").scroll_into_view(block: :nearest)
+
+  // The floor sticks by its foot, so the head of a tall one only shows at the top of the chamber.
+  if picture.get_bounding_client_rect().top < 0.0 {
+    document.element("div.chamber").scroll_into_view(block: :start)
+  }
+
+  // A short window may have room for the picture, but not for its controls too.
+  picture.scroll_into_view(block: :nearest)
+}
+
 view Picture() {
   (width, height) = (@stage.width * sharpness, @stage.height * sharpness)
 
