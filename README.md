@@ -31,7 +31,8 @@ It's written in Stet, whose pages are experimental. It has been tried only in Ch
   Going back to a line pauses the square, and gives each creature exactly the body that it had then,
   with that moment's meeting count, rules' uses, chart and ending. The crowd is still judged by its
   starting counts, and no rule, Undo, trial result or stamp changes. Later lines stay until a new
-  meeting is held, and then the last 240 are those of the story as it now stands. Starting over clears the minutes, and they aren't saved.
+  meeting is held, and then the last 240 are those of the story as it now stands. Starting over
+  clears the minutes, and they aren't saved.
 - **A line is marked exactly when the right answer was in reach before that meeting and not after
   it.** It's in reach while some further meetings could bring everyone to it for good. So rules that
   passed never get a mark in a crowd that was tried. The marked line always stays. If the starting
@@ -43,9 +44,9 @@ It's written in Stet, whose pages are experimental. It has been tried only in Ch
   Fewer sends away one who came as that kind, from the chart and every line too. All that's judged
   follows the new counts, as does Start over. Meetings under way, the rest of a replay, a pick and
   dimmed lines are dropped. While the square is playing, they start it over.
-- **True minutes come first.** A line that the smaller crowd can't keep is struck out, with no notice
-  and no way back. That meeting and its rule's use no longer count, and later meetings' numbers move
-  up. More doesn't bring it back.
+- **True minutes come first.** A line that the smaller crowd can't keep is struck out, with no
+  notice and no way back. That meeting and its rule's use no longer count, and later meetings'
+  numbers move up. More doesn't bring it back.
 - **Fewer keeps the most lines that the smaller crowd can hold,** in their order, each between the
   same two body types as before. Of two ways that keep as many, it takes the one that keeps the
   earliest line on which they differ. Where working that out would take more than about a second, it
@@ -60,7 +61,8 @@ It's written in Stet, whose pages are experimental. It has been tried only in Ch
   place. A creature that's pressed in the square comes with whatever body it then has.
 - **A replay brings the whole picture of the square into view,** from a seat or from **Watch it go
   wrong**, wherever the page was scrolled to, in any window that's tall enough for it.
-- **The three limits of the browser's storage,** which are listed below, are accepted.
+- **The three limits of the browser's storage,** which are listed below, are accepted. So are the
+  memory that a long sitting takes, and that damaged saved work is all set aside.
 
 ## How to play
 
@@ -75,7 +77,8 @@ It's written in Stet, whose pages are experimental. It has been tried only in Ch
 5. Read **The minutes**, which flag the meeting that lost the right answer. Press a line, or **Back**
    and **Forward**, to return to it. Then press one of the meetings that could come next, to try
    another way. The arrow keys move between lines. While the square is paused, **More** and
-   **Fewer** keep your place, and Fewer strikes out as few lines as it can, for good.
+   **Fewer** keep your place, and Fewer strikes out as few lines as it can, for good, within the
+   limit given below.
 6. Once you've passed, try for fewer rules. **Restore my passing rules**, below the list, brings
    back your shortest pass.
 
@@ -92,6 +95,11 @@ These are **proved**, for any rules that a player could write.
 - A rule is said never to apply exactly when no two bodies would get to use it (`rules.stet`).
 - The right answer is the motion's condition, counted on the bodies that the crowd started with. No
   meeting changes it (`motions.stet`, `sitting.stet`).
+- A meeting is counted only when the crowd has its two bodies, and adds one use to the rule that
+  governs it and to no other. That goes for the meetings that Fewer keeps too (`sitting.stet`).
+- When a pick or a waiting introduction is brought up to date, it keeps exactly the body types that
+  were pressed, and any creature that was pressed in the square. It's dropped only when nobody could
+  keep it (`appointment.stet`). That this is done after every meeting is only tested.
 
 *The trial*
 
@@ -118,7 +126,8 @@ These are **proved**, for any rules that a player could write.
   then is. Going back to that line restores just that crowd, with the same rules and starting counts
   (`minutes.stet`).
 - A new meeting strikes out any later lines, and rewrites none. Of the rest, the start and the marked
-  line always stay (`minutes.stet`). That any others stay isn't proved.
+  line always stay (`minutes.stet`). That the last 240 stay or come back, each as it was, is only
+  tested.
 - A line or a next meeting is marked exactly when the right answer is in reach before it and not
   after it. So rules that get a crowd right get no mark in it. Nothing is marked while the page is
   still working that out, or if there are too many futures to tell (`reach.stet`, `minutes.stet`).
@@ -152,7 +161,8 @@ These are **checked at run time**, on every call:
   is for the square's rules, answer and crowd, and that a lost answer has a marked line to name.
 - Only a trial that has passed is recorded as a pass.
 - Saved work is read only if each stamp's kept rules are as many as it says. They aren't tried again.
-- A meeting in the square is between two different creatures of the crowd.
+- A meeting in the square is between two different creatures of the crowd, who have any body types
+  that were pressed for it.
 
 These are **only tested**:
 
@@ -177,17 +187,27 @@ These are **only tested**:
   `workbench.tests`).
 - That the note fits a phone, moves no count button, and is marked as a status for screen readers
   (`controls.tests`). It hasn't been tried with a real one.
-- That the minutes keep the last 240 lines, and find the marked one even if it was left out before
-  the futures were known. They're compared with a diary of every meeting, and their marks with the
-  slow model, in crowds of up to four (`minutes.tests`, `reach.tests`).
+- That the minutes list the last 240 lines, even after going back and meeting again, and find the
+  marked one even if it was left out before the futures were known. They're compared with a diary of
+  every meeting, and their marks with the slow model, in crowds of up to four (`minutes.tests`,
+  `reach.tests`).
 - That the minutes give up only past the limit, that going back drops the meetings under way and
   leaves the trial, stamp and Undo alone, and that a pressed meeting is held that way round
   (`minutes_view.tests`, `chart_view.tests`).
-- That More and Fewer keep the bodies, lines, chart, meeting count and uses, strike out only what
-  the smaller crowd can't hold, and bring back a left-out line that the new counts mark. They're
-  compared with a slow model, in crowds of up to four (`shifting.tests`, `minutes.tests`).
-- That they drop what was under way, move nobody else, start a playing square over, and leave the
-  editor's rules, Undo, the trial and the stamp alone (`minutes_view.tests`, `plaza.tests`).
+- That More and Fewer keep the bodies, lines, chart, meeting count and uses, keep each meeting that
+  changed nobody if the crowd has its bodies, and bring back a left-out line that the new counts
+  mark. They're compared with a slow model, in crowds of up to four (`shifting.tests`,
+  `minutes.tests`).
+- That Fewer keeps the most lines, and the earliest of as many. In crowds of up to 12, it's compared
+  with every choice of up to nine lines, and with the slow model for up to 240 (`shifting.tests`).
+  Its limit is tried against every such crowd under the clerk's rules (`salvage.tests`).
+- That More and Fewer drop what was under way, move nobody else, start a playing square over, and
+  leave the editor's rules, Undo, the trial and the stamp alone (`minutes_view.tests`,
+  `plaza.tests`).
+- That a pressed body type stays the pressed one, and that hurried introductions are held or
+  dropped, through play, pauses, steps and skips (`chart_view.tests`).
+- That a replay brings the whole picture into view, in windows of six widths and three heights
+  (`court_view.tests`).
 - That the minutes work by keyboard, fit a phone and move no panel, and that only their sentence is
   marked as a status. They haven't been tried with a real screen reader.
 - What the page draws, says and saves, including that a pass prints the number of crowds tried.
@@ -220,6 +240,10 @@ These are **only tested**:
 - After More or Fewer, the minutes list the last 240 lines up to the crowd's place, and the line
   that the new counts mark, even if those had been left out. For that, every meeting since the start
   is noted in memory. After 100,000 meetings that's about 15 MB, and a press takes about 0.6 s.
+  The first meeting after going back takes about 0.4 s then, if it brings back left-out lines.
+- An introduction by body types waits for the creatures that were first found for it. If one of them
+  changes meanwhile, another with the pressed body goes instead. It's dropped at the first moment
+  that the crowd lacks its two bodies, even if they'd come back later.
 - Each motion has its own Undo, until a reload or until another tab changes its rules.
 - A tab that missed another's edit drops the player's next one, and shows the newer rules instead.
 - If any of the saved work can't be read, all of it is set aside, and the page says so.

@@ -69,4 +69,5 @@ test "the help says that More and Fewer keep one's place" {
   tab = open_tab("/")
   tab.click("How to play")
   expect tab.has_text(role(:dialog), "While the square is paused, More and Fewer keep your place")
+  expect tab.has_text(role(:dialog), "Fewer keeps as many lines as the smaller crowd can hold")
 }

@@ -67,7 +67,7 @@ pub view Help() {
     </p>
     <p>
       <b>"Make introductions. "</b>
-      "To try a meeting of your own, press two creatures, or two of the body types below the chart."
+      "To try a meeting of your own, press two creatures, or two of the body types below the chart. If nobody has one of those bodies any longer, the meeting is dropped."
     </p>
     <p>
       <b>"Go to trial. "</b>
