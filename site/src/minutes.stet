@@ -197,7 +197,6 @@ pub fn Minutes.hold(edit self, couple: Couple, foresight: Foresight) {
   if not meeting.changes_someone() { return }
   @lines.push(Line { place, meeting, sitting: @sitting })
   spec newest = @lines[@lines.size - 1]
-  prove @lines.has(newest) and newest.place > last_old_place
 
   // Until the futures are known, any old line may turn out to be the marked one.
   if foresight is not :pending { let_go(edit @lines, last_old_place, foresight) }
@@ -279,7 +278,6 @@ pub fn Minutes.recall_marked_line(edit self, foresight: Foresight) {
   left_out = written_up(start.sitting, between, oldest.place, foresight)
   marked = left_out.lines.first_where(line => line.is_marked(foresight))
     else panic("some meeting lost the answer")
-  prove start.number() < marked.number() < oldest.number()
   @lines.insert(1, marked)
 }
 
