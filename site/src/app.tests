@@ -1,6 +1,6 @@
 import test_tabs { css, open_tab, role, wait }
-import ./helpers { open_with, sentences }
 import ./clerk
+import ./helpers { open_with, sentences }
 
 with test_tabs
 

@@ -1,8 +1,9 @@
 import random
 import test_tabs { BrowserTab, becomes_true, css, wait }
 import ./clerk
-import ./helpers { color_at, fidget, open_crowd, open_paused, store_rules, text_of }
+import ./helpers { color_at, open_crowd, open_paused, store_rules, text_of }
 import ./rules { Role, Rule }
+import ./sample_rules { fidget, wag }
 import ./slow_model { drawn_rules }
 
 with test_tabs
@@ -43,10 +44,7 @@ test "the bands end where the axis puts the latest meeting, from the first to th
   set_time_limit(3m)
 
   // Every meeting changes someone, so the chart never stops, and comes to forget its start.
-  tab = open_paused(:rumor, [
-    Rule(Role(has: [:tail], sheds: [:tail]), Role()),
-    Rule(Role(grows: [:tail]), Role()),
-  ])
+  tab = open_paused(:rumor, wag)
   tab.click("10×")
   width = tab.bounding_box(css("#chart")).width
   var held = 0

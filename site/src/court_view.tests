@@ -2,6 +2,7 @@ import test_tabs { BrowserTab, becomes_true, css, open_tab, wait }
 import ./clerk
 import ./helpers { choose, open_paused, report, try_every_crowd }
 import ./rules { Role, Rule }
+import ./sample_rules { spread }
 import ./slow_model { drawn_rules }
 
 with test_tabs
@@ -56,9 +57,8 @@ test "a failure that chance would rarely show is replayed in the square" {
   set_time_limit(2m)
 
   // The news is lost only if the two horns meet before either meets anyone else.
-  cancel = Rule(Role(has: [:horn], sheds: [:horn]), Role(has: [:horn], sheds: [:horn]))
-  spread = Rule(Role(has: [:wing]), Role(grows: [:wing]))
-  tab = open_paused(:rumor, [spread, cancel] + clerk.solution(:rumor))
+  lose_horns = Rule(Role(has: [:horn], sheds: [:horn]), Role(has: [:horn], sheds: [:horn]))
+  tab = open_paused(:rumor, [spread, lose_horns] + clerk.solution(:rumor))
   try_every_crowd(tab)
   tab.click("2 horned and 10 plain: can agree wrongly")
   expect becomes_true(5s, () => tab.is_visible("Agreed, but wrong."))

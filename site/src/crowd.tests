@@ -1,7 +1,5 @@
 import ./body { hoofed, horned, plain }
-import ./rules { Role }
-
-const cancel = Rule(Role(has: [:horn], sheds: [:horn]), Role(has: [:hoof], sheds: [:hoof]))
+import ./sample_rules { cancel }
 
 test "a meeting leaves the bystanders alone, even those with the same body" {
   var crowd = Crowd([horned, horned, hoofed, hoofed])

@@ -1,7 +1,6 @@
 import ./body { hoofed, horned, plain }
-import ./rules { Role }
+import ./sample_rules { cancel }
 
-const cancel = Rule(Role(has: [:horn], sheds: [:horn]), Role(has: [:hoof], sheds: [:hoof]))
 const start = Census.of([horned, horned, horned, hoofed, hoofed])
 
 test "three horned and two hoofed can cancel out twice" {

@@ -1,47 +1,26 @@
 // Steps that several tests share.
 import json
 import test_tabs { BrowserTab, becomes_true, css, open_tab }
+import ./census { Census }
+import ./judge { survey }
 import ./motions { Motion }
 import ./papers { Papers, as_articles }
-import ./rules { Role, Rule }
+import ./reach { Foresight }
+import ./rules { Rule }
+import ./sitting { Sitting }
 import ./trial { Trial }
-
-// Rules for The Rumor, which `both` passes alone, and `spread` and `tell` pass in that order.
-pub const spread = Rule(Role(has: [:wing]), Role(grows: [:wing]))
-pub const tell = Rule(Role(has: [:horn]), Role(grows: [:wing]))
-pub const both = Rule(Role(has: [:horn], grows: [:wing]), Role(grows: [:wing]))
-
-// In The Rumor, a crowd of two goes wrong if the plain one is first to grow a tail. It then flaps
-// its wings at every meeting.
-pub const tail_race: List<Rule> = [
-  Rule(Role(has: [:horn, :tail], grows: [:wing]), Role(grows: [:wing])),
-  Rule(Role(has: [:wing], sheds: [:wing]), Role(has: [:wing], sheds: [:wing])),
-  Rule(Role(has: [:tail], grows: [:wing]), Role(grows: [:wing])),
-  Rule(Role(grows: [:tail]), Role()),
-]
-
-// Each creature goes through four bodies, and keeps its horn and its wing. Three creatures can
-// share out four bodies in 20 ways, four in 35, six in 84, seven in 120 and eight in 165.
-pub const fidget: List<Rule> = [
-  Rule(Role(lacks: [:tail], grows: [:tail]), Role()),
-  Rule(Role(lacks: [:hoof], grows: [:hoof], sheds: [:tail]), Role()),
-]
-
-// In The Seconder, a horned creature that meets a plain one gives up its horn, by rule 3. That does
-// no harm if it came alone, but loses the answer if two came. Everyone else wags for ever.
-pub const lose_heart: List<Rule> = [
-  Rule(Role(has: [:horn], grows: [:wing]), Role(has: [:horn], grows: [:wing])),
-  spread,
-  Rule(Role(has: [:horn], sheds: [:horn]), Role()),
-  Rule(Role(has: [:tail], sheds: [:tail]), Role()),
-  Rule(Role(grows: [:tail]), Role()),
-]
 
 pub fn finished(motion: Motion, rules: [Rule]) -> Trial {
   var trial = Trial(motion, rules)
   while not trial.is_over() { trial = trial.with_next_crowd() }
 
   trial
+}
+
+// The futures of the crowd that this sitting began with.
+pub fn foresee(sitting: Sitting) -> Foresight {
+  found = survey(sitting.rules, Census.of(sitting.crowd.at_start), sitting.answer(), 10_000)
+  :found(found?.reach else panic("it's small"))
 }
 
 fn papers_with(motion: Motion, rules: [Rule]) -> Papers {

@@ -1,10 +1,9 @@
 import ./body { Body, Limb, hoofed, horned, plain }
 import ./rules { Clause, Role }
+import ./sample_rules { both, spread, tell, wag }
 import ./slow_model { Model, drawn_rules }
 
 const limit = 10_000
-const tell_other = Rule(Role(has: [:horn]), Role(grows: [:wing]))
-const tell_both = Rule(Role(has: [:horn], grows: [:wing]), Role(grows: [:wing]))
 const hush = Rule(Role(has: [:hoof]), Role(sheds: [:wing]))
 
 fn verdict(rules: [Rule], bodies: [Body], answer: Vote) -> Verdict {
@@ -16,21 +15,21 @@ fn ending_of(rules: [Rule], bodies: [Body]) -> Ending? {
 }
 
 test "a crowd that always ends on the right answer is sound" {
-  expect verdict([tell_both], [horned, plain, plain], :aye) == :sound
-  expect verdict([tell_both], [plain, plain], :nay) == :sound
+  expect verdict([both], [horned, plain, plain], :aye) == :sound
+  expect verdict([both], [plain, plain], :nay) == :sound
 }
 
 test "agreeing isn't enough if the answer is wrong" {
-  expect verdict([tell_both], [horned, plain], :nay) is :flawed(:agreed(:aye), [_])
+  expect verdict([both], [horned, plain], :nay) is :flawed(:agreed(:aye), [_])
   expect verdict([], [horned, plain], :aye) is :flawed(:agreed(:nay), [])
 }
 
 test "a crowd stalls if one of them is never told" {
-  expect verdict([tell_other], [horned, plain, plain], :aye) is :flawed(:stalled, [_, _])
+  expect verdict([tell], [horned, plain, plain], :aye) is :flawed(:stalled, [_, _])
 }
 
 test "a crowd that is only unanimous for a while is restless" {
-  expect verdict([tell_both, hush], [horned, hoofed, plain], :aye) is :flawed(:restless, _)
+  expect verdict([both, hush], [horned, hoofed, plain], :aye) is :flawed(:restless, _)
 }
 
 test "a wing that's handed round for ever isn't a stall" {
@@ -39,23 +38,21 @@ test "a wing that's handed round for ever isn't a stall" {
 }
 
 test "other limbs may go on changing once the vote has settled" {
-  wag = [Rule(Role(has: [:tail], sheds: [:tail]), Role()), Rule(Role(grows: [:tail]), Role())]
   expect verdict(wag, [plain, plain, plain], :nay) == :sound
 }
 
 test "one unlucky meeting is enough to fail, though most runs end well" {
   // The news is lost only if the one horned creature meets the hoofed one before anyone else.
   silence = Rule(Role(has: [:horn], sheds: [:horn]), Role(has: [:hoof]))
-  spread = Rule(Role(has: [:wing]), Role(grows: [:wing]))
   crowd = List.filled(10, plain) + [horned, hoofed]
-  expect verdict([silence, tell_both, spread], crowd, :aye)
+  expect verdict([silence, both, spread], crowd, :aye)
     == :flawed(:agreed(:nay), [Pair { first: horned, second: hoofed }])
 }
 
 test "a crowd with too many futures gets no verdict" {
   crowd = Census.of([horned, plain, plain])
-  expect judge([tell_both], crowd, :aye, 2) == :tangled
-  expect endings_ahead([tell_both], crowd, 2) is none
+  expect judge([both], crowd, :aye, 2) == :tangled
+  expect endings_ahead([both], crowd, 2) is none
 }
 
 // Rules drawn whole ask for so much that they hardly ever match, so these have few clauses.

@@ -1,10 +1,9 @@
 import random
 import ./body { Body, Pair, hoofed, horned, plain }
 import ./clerk
-import ./helpers { lose_heart, tail_race }
-import ./judge { survey }
+import ./helpers { foresee }
 import ./motions { Motion, Turnout }
-import ./rules { Role, Rule }
+import ./sample_rules { lose_heart, tail_race, wag }
 import ./slow_model { Model, drawn_rules }
 
 fn numbers(minutes: Minutes) -> List<Int> { minutes.listed(:tangled).map(line => line.number()) }
@@ -19,9 +18,7 @@ fn tie() -> Minutes {
   Minutes(Sitting(:majority, Turnout { horned: 2, others: 2 }, clerk.solution(:division)))
 }
 
-// Every meeting changes someone.
 fn wagging(meetings: Size) -> Minutes {
-  wag = [Rule(Role(has: [:tail], sheds: [:tail]), Role()), Rule(Role(grows: [:tail]), Role())]
   var minutes = Minutes(Sitting(:odd, Turnout { horned: 1, others: 1 }, wag))
   hold_all(edit minutes, List.filled(meetings, (0, 1)))
   minutes
@@ -98,14 +95,9 @@ test "a long story keeps its last 240 lines through one more, each with its whol
   expect numbers(minutes) == [0] + span(122, 361)
 }
 
-fn foreseen(sitting: Sitting) -> Foresight {
-  found = survey(sitting.rules, sitting.crowd.census(), sitting.answer(), 10_000)
-  :found(found?.reach else panic("it's small"))
-}
-
 test "the marked line comes back if it was left out before the futures were known" {
   var minutes = Minutes(Sitting(:rumor, Turnout { horned: 1, others: 1 }, tail_race))
-  foresight = foreseen(minutes.sitting)
+  foresight = foresee(minutes.sitting)
   for _ in 0..300 { minutes.hold(Couple { first: 1, second: 0 }, :pending) }
   expect minutes.listed(:pending).map(line => line.number()) == [0] + span(61, 300)
   expect minutes.listed(foresight).map(line => line.number()) == [0, 1] + span(61, 300)
@@ -119,7 +111,7 @@ test "the line that new counts mark is recalled, however long ago it was left ou
   var minutes = Minutes(Sitting(:seconder, Turnout { horned: 1, others: 2 }, lose_heart))
   hold_all(edit minutes, [(1, 2), (2, 1), (1, 2), (0, 1)] + List.filled(296, (1, 2)))
   _ = minutes.shift_turnout(:horned, :more)
-  foresight = foreseen(Sitting(:seconder, minutes.sitting.turnout, lose_heart))
+  foresight = foresee(minutes.sitting)
   for _ in 0..2 { minutes.recall_marked_line(foresight) }
   expect minutes.listed(foresight).map(line => line.number()) == [0, 4] + span(61, 300)
   expect minutes.standing(foresight) is :lost(line) and line.number() == 4
@@ -152,7 +144,7 @@ fn compare_with_diary(start: Sitting, seed: Int) -> (Bool, Bool) {
   in_reach = Model(start.rules, start.crowd.bodies).in_reach(start.answer())
   var rng = random.new(seed), minutes = Minutes(start), diary = Diary { start }
   var was_lost = false, was_long = false
-  (known, known_from) = (foreseen(start), rng.below(6))
+  (known, known_from) = (foresee(start), rng.below(6))
   for turn in 0..10 {
     foresight = if turn >= known_from { known } else { Foresight.pending }
     if rng.below(3) == 0 {

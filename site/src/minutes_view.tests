@@ -1,19 +1,13 @@
 import test_tabs { BrowserTab, becomes_true, css, wait }
 import ./clerk
 import ./helpers {
-  choose, color_at, fidget, lose_heart, open_crowd, open_paused, report, store_rules, tail_race,
-  text_of, try_every_crowd,
+  choose, color_at, open_crowd, open_paused, report, store_rules, text_of, try_every_crowd,
 }
 import ./motions { Motion }
 import ./rules { Role, Rule }
+import ./sample_rules { fidget, lose_heart, tail_race, wag }
 
 with test_tabs
-
-// Every meeting changes someone.
-const wag: List<Rule> = [
-  Rule(Role(has: [:tail], sheds: [:tail]), Role()),
-  Rule(Role(grows: [:tail]), Role()),
-]
 
 fn introduce(tab: BrowserTab, first: Str, second: Str) {
   for name in [first, second] { tab.click(css(".legend button[data-tip='{name}']")) }

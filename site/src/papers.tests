@@ -1,4 +1,5 @@
-import ./helpers { both, finished, spread, tell }
+import ./helpers { finished }
+import ./sample_rules { both, spread, tell }
 
 test "the next motion skips those that have passed, and goes round at the end" {
   fewest_rules = Map.of([Motion.rumor, Motion.lone_voice], motion => (motion, Size(3)))

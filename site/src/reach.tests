@@ -1,8 +1,8 @@
 import ./body { Body, hoofed, horned, plain }
 import ./clerk
 import ./futures { explore }
-import ./helpers { both }
 import ./rules { Role }
+import ./sample_rules { both }
 import ./slow_model { Model, drawn_rules }
 
 fn reach_from(rules: [Rule], bodies: [Body], answer: Vote) -> Reach {

@@ -7,6 +7,7 @@ import ./judge { Ending, endings_ahead, judge }
 import ./motions { Motion, Turnout }
 import ./plaza { Plaza }
 import ./rules { Role, Rule }
+import ./sample_rules { spread }
 import ./sitting { Sitting }
 import ./slow_model { Model, drawn_rules }
 
@@ -110,7 +111,7 @@ test "a crowd that's judged to end right does so, even if one creature must have
   // the others who meet lose theirs.
   gives_tail = Role(has: [:tail], sheds: [:tail])
   rules = [
-    Rule(Role(has: [:wing]), Role(grows: [:wing])),
+    spread,
     Rule(Role(has: [:horn, :hoof], grows: [:wing]), gives_tail),
     Rule(Role(has: [:horn, :tail], grows: [:hoof]), gives_tail),
     Rule(Role(has: [:horn], grows: [:tail]), gives_tail),

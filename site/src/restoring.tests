@@ -1,10 +1,10 @@
 // Follows the rules behind a stamp from the trial, through the saved papers, back to the editor.
 import test_tabs { BrowserTab, TabStorageArea, css, open_tab, role, wait }
 import ./helpers {
-  both, choose, finished, in_other_tab, open_paused, report, sentences, spread, store_rules, tell,
-  try_every_crowd,
+  choose, finished, in_other_tab, open_paused, report, sentences, store_rules, try_every_crowd,
 }
 import ./rules { Rule }
+import ./sample_rules { both, spread, tell }
 import ./wording
 
 with test_tabs

@@ -1,7 +1,7 @@
 import ./body { hoofed, horned, plain }
+import ./sample_rules { tell }
 
 const winged = Body { wing: true }
-const give_wing = Rule(Role(has: [:horn]), Role(grows: [:wing]))
 const give_tail = Rule(Role(), Role(grows: [:tail]))
 
 fn meet(rules: [Rule], first: Body, second: Body) -> (Body, Body) {
@@ -11,20 +11,20 @@ fn meet(rules: [Rule], first: Body, second: Body) -> (Body, Body) {
 
 test "a pair that no rule matches parts unchanged" {
   expect meet([], horned, hoofed) == (horned, hoofed)
-  expect meet([give_wing], plain, hoofed) == (plain, hoofed)
+  expect meet([tell], plain, hoofed) == (plain, hoofed)
 }
 
 test "a rule applies whichever of the two comes first" {
-  expect meet([give_wing], horned, plain) == (horned, winged)
-  expect meet([give_wing], plain, horned) == (winged, horned)
+  expect meet([tell], horned, plain) == (horned, winged)
+  expect meet([tell], plain, horned) == (winged, horned)
 }
 
 test "an earlier rule that fits the other way round beats a later one that fits in order" {
-  expect meet([give_wing, give_tail], plain, horned) == (winged, horned)
+  expect meet([tell, give_tail], plain, horned) == (winged, horned)
 }
 
 test "a rule that changes nothing still stops the rules below it" {
-  expect meet([Rule {}, give_wing], horned, plain) == (horned, plain)
+  expect meet([Rule {}, tell], horned, plain) == (horned, plain)
 }
 
 test "when both fit both roles, the order of the pair decides" {

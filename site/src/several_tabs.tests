@@ -1,7 +1,8 @@
 // Tabs that are open at the same time share their rules and stamps, but not their motion.
 import test_tabs { BrowserTab, becomes_true, css, wait }
 import ./clerk
-import ./helpers { both, choose, open_new, open_paused, report, sentences, try_every_crowd }
+import ./helpers { choose, open_new, open_paused, report, sentences }
+import ./sample_rules { both }
 import ./wording
 
 with test_tabs

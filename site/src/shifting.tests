@@ -5,12 +5,12 @@ import ./census { Census }
 import ./clerk
 import ./crowd { Couple }
 import ./futures { eventful_pairs }
-import ./helpers { lose_heart }
-import ./judge { survey }
+import ./helpers { foresee }
 import ./minutes { Line, Minutes }
 import ./motions { Kind, Motion, Shift, Turnout }
 import ./reach { Foresight }
 import ./rules { Rule, first_match, outcome }
+import ./sample_rules { lose_heart }
 import ./sitting { Sitting }
 import ./slow_model { Model, drawn_rules }
 
@@ -57,7 +57,7 @@ fn best_choice(rules: [Rule], came: [Body], lines: [Pair]) -> Choice {
   best.values().max() else panic("striking out every line is a choice")
 }
 
-fn tell(rules: [Rule], came: [Body], pairs: [Pair]) -> Tale {
+fn tale_of(rules: [Rule], came: [Body], pairs: [Pair]) -> Tale {
   marks = best_choice(rules, came, pairs.filter(pair => outcome(rules, pair) != pair)).marks
   var now = Moment { number: 0, bodies: came, uses: List.filled(rules.size, 0), is_line: true }
   var tale = Tale { pairs: [], moments: [now] }, lines = 0
@@ -79,11 +79,6 @@ fn Moment.is_shown_by(self, sitting: Sitting) -> Bool {
   sitting.meetings == @number
     and sitting.rule_uses == @uses
     and sitting.crowd.census() == Census.of(@bodies)
-}
-
-fn foresee(sitting: Sitting) -> Foresight {
-  found = survey(sitting.rules, Census.of(sitting.crowd.at_start), sitting.answer(), 10_000)
-  :found(found?.reach else panic("it's small"))
 }
 
 // Returns whether a line that isn't among the last 240 is marked.
@@ -174,7 +169,7 @@ fn wander(start: Sitting, seed: Int, edit seen: Set<Event>) {
     foresight = foresee(minutes.sitting)
     minutes.recall_marked_line(foresight)
     expect minutes.sitting.turnout == turnout
-    tale = tell(rules, motion.bodies(turnout), pairs)
+    tale = tale_of(rules, motion.bodies(turnout), pairs)
     if expect_to_match(minutes, foresight, tale) { seen.add(:recalled) }
 
     // The ticket's own words, which need no model.
@@ -188,7 +183,7 @@ fn wander(start: Sitting, seed: Int, edit seen: Set<Event>) {
       seen.add(:more)
     } else if was.meetings <= 240 and has_bystander(so_far, came) {
       expect after.size == so_far.size and differ_by_one(after, so_far, came)
-      expect is_kept == can_spare_one(tell(rules, was.crowd.at_start, pairs), came)
+      expect is_kept == can_spare_one(tale_of(rules, was.crowd.at_start, pairs), came)
       seen.add(:spared_one)
     } else {
       seen.add(if is_kept { :stood_in } else { :struck_out })
@@ -285,7 +280,7 @@ test "Fewer makes the best choice of as many as 240 lines, in crowds of 12" {
     var minutes = busy_sitting(Sitting(motion, turnout, rules), seed)
     before = lines_of(minutes)
     _ = minutes.shift_turnout(Kind.all[seed / 12 % 2], :fewer)
-    expect lines_of(minutes) == tell(rules, minutes.sitting.crowd.at_start, before).pairs
+    expect lines_of(minutes) == tale_of(rules, minutes.sitting.crowd.at_start, before).pairs
     longest = max(longest, before.size)
   }
 

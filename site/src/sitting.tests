@@ -1,6 +1,6 @@
 import ./body { Pair, hoofed, horned, plain }
 import ./clerk
-import ./rules { Role }
+import ./sample_rules { wag }
 
 test "every meeting is counted, and only those that change someone are recorded" {
   var sitting = Sitting(:division, Turnout { horned: 2, others: 1 }, clerk.solution(:division))
@@ -14,7 +14,6 @@ test "every meeting is counted, and only those that change someone are recorded"
 }
 
 test "a long sitting forgets its oldest changes" {
-  wag = [Rule(Role(has: [:tail], sheds: [:tail]), Role()), Rule(Role(grows: [:tail]), Role())]
   var sitting = Sitting(:odd, Turnout { horned: 1, others: 1 }, wag)
   for _ in 0..1000 { sitting.meet(Couple { first: 0, second: 1 }) }
   expect sitting.record.size == 240 and sitting.record[0].meeting == 761
