@@ -1,14 +1,15 @@
 import random
 import test_tabs { BrowserTab, becomes_true, css, wait }
 import ./clerk
-import ./helpers { color_at, open_crowd, open_paused, store_rules, text_of }
+import ./helpers {
+  color_at, legend, meetings, mood, open_crowd, open_paused, press_bodies, store_rules, text_of,
+  uses,
+}
 import ./rules { Role, Rule }
 import ./sample_rules { fidget, wag }
 import ./slow_model { drawn_rules }
 
 with test_tabs
-
-fn mood(tab: BrowserTab) -> Text { tab.texts(css(".mood b"))[0] }
 
 fn skip_to_the_end(tab: BrowserTab) {
   for _ in 0..8 { tab.click("Skip 100 meetings") }
@@ -26,12 +27,12 @@ fn bands(tab: BrowserTab, across: F64) -> List<Text> {
 test "the chart, its legend and the tally follow the draft to its stall" {
   tab = open_paused(:rumor, clerk.draft(:rumor))
   expect mood(tab) == "Debating." and tab.texts(css(".tally")) == ["0 of 9 winged"]
-  expect tab.texts(css(".legend li")) == ["1 horned", "8 plain"]
+  expect legend(tab) == ["1 horned", "8 plain"]
   expect bands(tab, 0.04).join("") == "#b57d1f" + "#6c5fb5".repeat(8)
 
   skip_to_the_end(tab)
   expect mood(tab) == "Stalled." and tab.texts(css(".tally")) == ["8 of 9 winged"]
-  expect tab.texts(css(".legend li")) == ["8 winged", "1 horned"]
+  expect legend(tab) == ["8 winged", "1 horned"]
   expect bands(tab, 0.95).join("") == "#c5bbff".repeat(8) + "#b57d1f"
 }
 
@@ -48,10 +49,10 @@ test "the bands end where the axis puts the latest meeting, from the first to th
   tab.click("10×")
   width = tab.bounding_box(css("#chart")).width
   var held = 0
-  for meetings in List.filled(13, 1) + [100, 100, 100] {
-    tab.click(if meetings == 1 { "One meeting" } else { "Skip 100 meetings" })
+  for count in List.filled(13, 1) + [100, 100, 100] {
+    tab.click(if count == 1 { "One meeting" } else { "Skip 100 meetings" })
     wait(600ms)
-    held += meetings
+    held += count
     ends = tab.texts(css(".axis span")).filter_map(text => text.replace("meeting ", "").to_int())
     column = width / F64(ends[1] + 1 - ends[0])
     latest = column * (F64(held - ends[0]) + 0.5)
@@ -120,13 +121,13 @@ test "the chart follows as many futures as the trial does, and says so when ther
 
   // These crowds have nearly 400 censuses, nearly 700 and nearly 19,800.
   for _ in 0..3 { tab.click("Fewer plain") }
-  expect tab.texts(css(".legend li")) == ["3 horned", "3 plain"]
+  expect legend(tab) == ["3 horned", "3 plain"]
   expect mood(tab) == "Agreed, but wrong."
   tab.click("More plain")
   expect becomes_true(2s, () => mood(tab) == "Agreed, but wrong.")
   for _ in 0..4 { tab.click("More plain") }
   for _ in 0..4 { tab.click("More horned") }
-  expect tab.texts(css(".legend li")) == ["7 horned", "8 plain"]
+  expect legend(tab) == ["7 horned", "8 plain"]
   expect becomes_true(2s, () => mood(tab) == "Agreed, but wrong.")
 
   tab.click("More horned")
@@ -139,7 +140,7 @@ test "two creatures can be introduced by the keyboard" {
   tab.press_in("1 horned", "enter")
   tab.press_in("8 plain", "enter")
   wait(4s)
-  expect tab.texts(css(".legend li")) == ["1 winged", "1 horned", "7 plain"]
+  expect legend(tab) == ["1 winged", "1 horned", "7 plain"]
 }
 
 test "the keyboard can arrange any meeting, in either order, but none of a creature with itself" {
@@ -151,47 +152,41 @@ test "the keyboard can arrange any meeting, in either order, but none of a creat
   for name in [first, second] { tab.press_in(css(".legend button", showing: name), "space") }
   wait(4s)
   if first == "hoofed" and second == "hoofed" {
-    expect tab.texts(css(".legend li")) == ["1 hoofed", "9 horned"]
+    expect legend(tab) == ["1 hoofed", "9 horned"]
   } else {
-    expect tab.texts(css(".legend li"))[..2] == ["1 {second}, winged", "1 {first}, tailed"]
+    expect legend(tab)[..2] == ["1 {second}, winged", "1 {first}, tailed"]
   }
 
   expect tab.is_visible("Press two creatures to introduce them.")
-}
-
-fn press_bodies(tab: BrowserTab, names: [Str]) {
-  for name in names { tab.click(css(".legend button[data-tip='{name}']")) }
 }
 
 fn pressed(tab: BrowserTab) -> Text { text_of(tab, ".legend [aria-pressed=true]") }
 
 test "a second introduction is of the bodies pressed, however soon it follows the first" {
   set_time_limit(2m)
-  tab = open_crowd(:majority, clerk.solution(:division), 2, 2)
-  tab.click("1×")
+  tab = open_crowd(:majority, clerk.solution(:division), 2, 2, pace: 1)
   press_bodies(tab, ["horned", "hoofed", "horned"])
-  expect text_of(tab, ".meetings") == "0 meetings" and pressed(tab) == "2 horned"
+  expect meetings(tab) == "0 meetings" and pressed(tab) == "2 horned"
   if each(false, true) {
     wait(4s)
-    expect text_of(tab, ".meetings") == "1 meeting" and pressed(tab) == "1 horned"
+    expect meetings(tab) == "1 meeting" and pressed(tab) == "1 horned"
   }
 
   press_bodies(tab, ["hoofed"])
   wait(6s)
-  expect text_of(tab, ".legend li") == "4 plain" and text_of(tab, ".meetings") == "2 meetings"
-  expect text_of(tab, ".uses") == "used 2 times | used 0 times | used 0 times"
+  expect legend(tab) == ["4 plain"] and meetings(tab) == "2 meetings"
+  expect uses(tab) == ["used 2 times", "used 0 times", "used 0 times"]
   expect mood(tab) == "Agreed, and right."
 }
 
 test "an introduction is dropped once nobody has one of its bodies" {
   set_time_limit(2m)
-  tab = open_crowd(:majority, clerk.solution(:division), 1, 2)
-  tab.click("1×")
+  tab = open_crowd(:majority, clerk.solution(:division), 1, 2, pace: 1)
   press_bodies(tab, ["horned", "hoofed", "horned", "hoofed"])
   wait(6s)
-  expect text_of(tab, ".legend li") == "1 hoofed | 2 plain"
-  expect text_of(tab, ".meetings") == "1 meeting" and not tab.is_visible("Two are on their way…")
-  expect text_of(tab, ".uses") == "used 1 time | used 0 times | used 0 times"
+  expect legend(tab) == ["1 hoofed", "2 plain"]
+  expect meetings(tab) == "1 meeting" and not tab.is_visible("Two are on their way…")
+  expect uses(tab) == ["used 1 time", "used 0 times", "used 0 times"]
 }
 
 test "a pressed body type is let go once nobody has it" {
@@ -200,10 +195,10 @@ test "a pressed body type is let go once nobody has it" {
   press_bodies(tab, ["horned"])
   tab.click("One meeting")
   wait(1s)
-  expect text_of(tab, ".meetings") == "1 meeting" and pressed(tab) == ""
+  expect meetings(tab) == "1 meeting" and pressed(tab) == ""
   press_bodies(tab, ["winged"])
   wait(1s)
-  expect text_of(tab, ".meetings") == "1 meeting" and pressed(tab) == "1 winged"
+  expect meetings(tab) == "1 meeting" and pressed(tab) == "1 winged"
 }
 
 // The square itself checks each meeting, and the pick, against the bodies that were pressed.
@@ -216,7 +211,7 @@ test "no hurried presses bring other bodies, through play, pauses, steps and ski
   tab.click("3×")
   for _ in 0..20 {
     for _ in 0..1 + rng.below(5) {
-      tab.click(css(".legend li:nth-child({1 + rng.below(tab.count(css(".legend li")))}) button"))
+      tab.click(css(".legend li:nth-child({1 + rng.below(legend(tab).size)}) button"))
     }
 
     match rng.below(5) {
@@ -238,8 +233,7 @@ test "no hurried presses bring other bodies, through play, pauses, steps and ski
 
 test "an introduction keeps its bodies while the square plays, and through a pause or a skip" {
   set_time_limit(3m)
-  tab = open_crowd(:majority, clerk.solution(:division), 2, 2)
-  tab.click("1×")
+  tab = open_crowd(:majority, clerk.solution(:division), 2, 2, pace: 1)
   press_bodies(tab, ["horned", "hoofed", "horned", "hoofed"])
   for button in each<List<Text>>(["Play"], ["Play", "Pause", "Play"], ["Skip 100 meetings"]) {
     tab.click(button)

@@ -1,6 +1,6 @@
 import test_tabs { BrowserTab, css }
 import ./clerk
-import ./helpers { choose, open_paused, report, try_every_crowd }
+import ./helpers { choose, counts, open_paused, report, right_answer, try_every_crowd }
 
 with test_tabs
 
@@ -25,15 +25,15 @@ test "ties in The Division and crowds of more than 12 have a note, and others ha
     (["More hoofed"], "7 horned, 6 hoofed", "all wings", about_size),
     (["More hoofed"], "7 horned, 7 hoofed", "no wings", about_size),
   ]
-  for (presses, counts, answer, expected) in steps {
+  for (presses, came, answer, expected) in steps {
     for button in presses { tab.click(button) }
-    expect tab.texts(css(".stepper output")).join(", ") == counts
-    expect tab.texts(css(".answer b")) == [answer] and note(tab) == expected
+    expect counts(tab).join(", ") == came
+    expect right_answer(tab) == answer and note(tab) == expected
   }
 
   choose(tab, :majority)
   for _ in 0..2 { tab.click("Fewer horned") }
-  expect tab.texts(css(".stepper output")) == ["4 horned", "4 hoofed"] and note(tab) == ""
+  expect counts(tab) == ["4 horned", "4 hoofed"] and note(tab) == ""
 }
 
 test "a tie is still marked beside a pass" {

@@ -1,6 +1,6 @@
 import test_tabs { BrowserTab, becomes_true, css, open_tab, wait }
 import ./clerk
-import ./helpers { choose, open_paused, report, try_every_crowd }
+import ./helpers { choose, counts, meetings, mood, open_paused, report, try_every_crowd }
 import ./rules { Role, Rule }
 import ./sample_rules { spread }
 import ./slow_model { drawn_rules }
@@ -17,8 +17,8 @@ test "a newcomer sees the draft fail, watches why, mends it and moves on" {
   expect tab.count(css(".passed")) == 0
 
   tab.click("Watch it go wrong")
-  expect tab.texts(css(".stepper output")) == ["1 horned", "1 plain"]
-  expect becomes_true(5s, () => tab.is_visible("Stalled."))
+  expect counts(tab) == ["1 horned", "1 plain"]
+  expect becomes_true(5s, () => mood(tab) == "Stalled.")
 
   tab.click("Rule 1, first: no change to the wing")
   expect tab.count(css(".seat[data-outcome=untried]")) == 88
@@ -61,7 +61,7 @@ test "a failure that chance would rarely show is replayed in the square" {
   tab = open_paused(:rumor, [spread, lose_horns] + clerk.solution(:rumor))
   try_every_crowd(tab)
   tab.click("2 horned and 10 plain: can agree wrongly")
-  expect becomes_true(5s, () => tab.is_visible("Agreed, but wrong."))
+  expect becomes_true(5s, () => mood(tab) == "Agreed, but wrong.")
 }
 
 // Left to chance, these drawn rules seldom end this way, let alone in so few meetings.
@@ -80,12 +80,12 @@ test "a seat's replay comes to the ending that the seat names, at its last meeti
   tab.click("4 horned and 2 hoofed: {mishap.seat}")
   tab.click("Pause")
   for held in 1..=mishap.meetings {
-    expect tab.is_visible("Debating.")
+    expect mood(tab) == "Debating."
     tab.click("One meeting")
-    expect becomes_true(5s, () => tab.is_visible(held.with_noun("meeting", "meetings")))
+    expect becomes_true(5s, () => meetings(tab) == held.with_noun("meeting", "meetings"))
   }
 
-  expect tab.is_visible(mishap.mood)
+  expect mood(tab) == mishap.mood
 }
 
 test "a trial that's interrupted gives no verdict, and passes nothing" {
@@ -116,10 +116,10 @@ test "an edit in another tab stops this tab's trial, and starts its crowd over" 
   tab.click("Skip 100 meetings")
   tab.click("Try every crowd")
   wait(100ms)
-  expect report(tab) == ["In session…"] and tab.is_visible("100 meetings")
+  expect report(tab) == ["In session…"] and meetings(tab) == "100 meetings"
   other.click("Delete rule 1")
   wait(3s)
-  expect tab.count(css(".seat[data-outcome=untried]")) == 88 and tab.is_visible("0 meetings")
+  expect tab.count(css(".seat[data-outcome=untried]")) == 88 and meetings(tab) == "0 meetings"
   expect tab.count(css(".passed")) == 0 and other.count(css(".passed")) == 0
 }
 

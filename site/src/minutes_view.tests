@@ -1,18 +1,14 @@
 import test_tabs { BrowserTab, becomes_true, css, wait }
 import ./clerk
 import ./helpers {
-  choose, color_at, open_crowd, open_paused, report, store_rules, text_of, try_every_crowd,
+  choose, color_at, counts, introduce, legend, meetings, mood, open_crowd, open_paused,
+  press_bodies, report, right_answer, store_rules, text_of, try_every_crowd, uses,
 }
 import ./motions { Motion }
 import ./rules { Role, Rule }
 import ./sample_rules { fidget, lose_heart, tail_race, wag }
 
 with test_tabs
-
-fn introduce(tab: BrowserTab, first: Str, second: Str) {
-  for name in [first, second] { tab.click(css(".legend button[data-tip='{name}']")) }
-  wait(600ms)
-}
 
 fn open_tie() -> BrowserTab { open_crowd(:majority, clerk.solution(:division), 2, 2) }
 
@@ -115,21 +111,21 @@ test "going back restores the crowd and its figures, and Forward brings back the
   tab = open_tie()
   stall_the_tie(tab)
   stall = picture(tab)
-  expect text_of(tab, ".mood b") == "Stalled." and tab.is_disabled("Forward")
+  expect mood(tab) == "Stalled." and tab.is_disabled("Forward")
 
   press_line(tab, 2)
-  expect text_of(tab, ".legend li") == "1 hoofed | 1 horned | 2 plain"
-  expect text_of(tab, ".meetings") == "2 meetings" and text_of(tab, ".mood b") == "Debating."
-  expect text_of(tab, ".uses") == "used 1 time | used 0 times | used 1 time"
+  expect legend(tab) == ["1 hoofed", "1 horned", "2 plain"]
+  expect meetings(tab) == "2 meetings" and mood(tab) == "Debating."
+  expect uses(tab) == ["used 1 time", "used 0 times", "used 1 time"]
   expect titles(tab, ".later") == titled(3, 4)
     and titles(tab, "[aria-current=true]") == titled(2, 2)
   expect standing(tab) == in_reach and marked(tab) == titled(3, 3)
   expect picture(tab) != stall
 
   for _ in 0..2 { tab.click("Forward") }
-  expect text_of(tab, ".mood b") == "Stalled." and picture(tab) == stall
+  expect mood(tab) == "Stalled." and picture(tab) == stall
   for _ in 0..3 { tab.click("Back") }
-  expect text_of(tab, ".meetings") == "0 meetings" and tab.is_disabled("Back")
+  expect meetings(tab) == "0 meetings" and tab.is_disabled("Back")
 }
 
 test "going back pauses, and drops the meetings under way, a pick and the rest of a replay" {
@@ -138,11 +134,11 @@ test "going back pauses, and drops the meetings under way, a pick and the rest o
   try_every_crowd(tab)
   tab.click("1 horned and 8 plain: can stall")
   expect becomes_true(5s, () => titles(tab).size == 2)
-  for name in ["horned", "plain", "plain"] { tab.click(css(".legend [data-tip={name}]")) }
+  press_bodies(tab, ["horned", "plain", "plain"])
   press_line(tab, 0)
   wait(4s)
   expect tab.is_visible("Play") and tab.is_visible("Press two creatures to introduce them.")
-  expect text_of(tab, ".meetings") == "0 meetings" and titles(tab, ".later") == titled(1, 1)
+  expect meetings(tab) == "0 meetings" and titles(tab, ".later") == titled(1, 1)
   expect report(tab)[0] == "Not passed"
 }
 
@@ -155,14 +151,14 @@ test "the list follows the latest line, says what's left out, and takes the char
   expect line_count(tab) == 241 and is_in_sight(tab, 300)
   expect text_of(tab, ".left-out") == "60 earlier lines are left out."
   for _ in 0..6 { tab.click("Back") }
-  expect text_of(tab, ".meetings") == "294 meetings" and is_in_sight(tab, 294)
+  expect meetings(tab) == "294 meetings" and is_in_sight(tab, 294)
 
   tab.press_in(css("#line-294"), "home")
   expect tab.is_focused(css("#line-0")) and titles(tab)[..4] == ["The start"] + titled(61, 63)
   press_line(tab, 61)
   expect text_of(tab, ".axis span") == "meeting 0 | pale bands are winged | 61"
   tab.click("Back")
-  expect text_of(tab, ".meetings") == "0 meetings"
+  expect meetings(tab) == "0 meetings"
 
   // From the far end the current line isn't drawn, so Tab stops at the list itself.
   tab.scroll_by(css(".lines"), 0, 100_000)
@@ -192,8 +188,8 @@ test "a meeting after going back lists the last 240 lines of the story as it the
 
   // An odd number of meetings leaves one tail, and an even number none.
   press_line(tab, oldest)
-  expect text_of(tab, ".meetings") == oldest.with_noun("meeting", "meetings")
-  expect tab.texts(css(".legend li", showing: "tailed")).size == oldest % 2
+  expect meetings(tab) == oldest.with_noun("meeting", "meetings")
+  expect legend(tab).count(row => row.contains("tailed")) == oldest % 2
 }
 
 type Restart = button | count | rule | seat | motion | reload
@@ -224,9 +220,9 @@ test "the keyboard reaches every line, and Tab stops only at the current one" {
   tab.press_in("Back", "shift+tab")
   expect tab.is_focused(css("#line-4")) and tab.count(css(".lines [tabindex='0']")) == 1
   for key in ["home", "down", "down", "up", "enter"] { tab.press(key) }
-  expect text_of(tab, ".meetings") == "2 meetings" and tab.is_focused(css("#line-2"))
+  expect meetings(tab) == "2 meetings" and tab.is_focused(css("#line-2"))
   tab.press_in("Forward", "space")
-  expect text_of(tab, ".meetings") == "3 meetings"
+  expect meetings(tab) == "3 meetings"
 }
 
 test "the meeting that loses the answer is marked at once, while the chart still says Debating" {
@@ -238,7 +234,7 @@ test "the meeting that loses the answer is marked at once, while the chart still
   expect standing(tab) == in_reach and marked(tab).is_empty()
   introduce(tab, "horned", "plain")
   expect standing(tab) == "The right answer was lost at meeting 3, by rule 2."
-  expect marked(tab) == titled(3, 3) and text_of(tab, ".mood b") == "Debating."
+  expect marked(tab) == titled(3, 3) and mood(tab) == "Debating."
 
   // Only the sentence is announced.
   expect tab.count(css("#minutes :is([role=status], [role=log], [role=alert], [aria-live])")) == 1
@@ -259,7 +255,7 @@ test "a crowd of 24 is worked out while the square moves on, unless it has too m
   expect every_title(landslide).size > 10 and every_title(landslide, "li:has(.mark)").is_empty()
   expect next_marks(landslide) == 0
   press_line(landslide, 0)
-  expect text_of(landslide, ".legend li") == "12 hoofed | 12 horned"
+  expect legend(landslide) == ["12 hoofed", "12 horned"]
   expect standing(landslide) == "Too many futures to tell."
 }
 
@@ -269,7 +265,7 @@ test "the same crowd and rules are worked out afresh for a motion with another a
   store_rules(tab, :lone_voice, fidget)
   expect becomes_true(2s, () => standing(tab) == in_reach)
   choose(tab, :lone_voice)
-  expect text_of(tab, ".stepper output") == "1 horned | 8 plain" and standing(tab) != in_reach
+  expect counts(tab) == ["1 horned", "8 plain"] and standing(tab) != in_reach
   expect becomes_true(2s, () => standing(tab) == hopeless)
 }
 
@@ -285,7 +281,7 @@ test "rules that passed get no mark, and going back leaves the pass, its stamp a
   expect not next(tab).is_empty() and next_marks(tab) == 0
 
   press_line(tab, 0)
-  expect text_of(tab, ".answer b") == "all wings" and report(tab)[0] == "Passed!"
+  expect right_answer(tab) == "all wings" and report(tab)[0] == "Passed!"
   expect text_of(tab, ".stamp") == "Passed with 3 rules" and tab.is_disabled("Redo")
   tab.click("Undo")
   expect tab.count(css(".sentence")) == 0 and tab.is_disabled("Undo")
@@ -315,8 +311,8 @@ test "pressing a next meeting after going back strikes out the later lines" {
   press_line(tab, 2)
   press_next(tab, "Rule 1")
   expect tab.texts(css(".lines .heading")) == ["The start", "Meeting 2 Rule 1", "Meeting 3 Rule 1"]
-  expect tab.is_disabled("Forward") and text_of(tab, ".mood b") == "Agreed, and right."
-  expect text_of(tab, ".meetings") == "3 meetings" and tab.is_visible("Play")
+  expect tab.is_disabled("Forward") and mood(tab) == "Agreed, and right."
+  expect meetings(tab) == "3 meetings" and tab.is_visible("Play")
 }
 
 test "a press holds one meeting, and no other can be pressed while it's under way" {
@@ -327,7 +323,7 @@ test "a press holds one meeting, and no other can be pressed while it's under wa
   for key in ["enter", "shift+tab", "enter"] { tab.press(key) }
   expect tab.count(css(".next [aria-disabled=true]")) == 3
   wait(5s)
-  expect text_of(tab, ".meetings") == "1 meeting" and text_of(tab, ".lines .note") == "Rule 1"
+  expect meetings(tab) == "1 meeting" and text_of(tab, ".lines .note") == "Rule 1"
   expect tab.count(css(".next [aria-disabled=true]")) == 0
 }
 
@@ -339,7 +335,7 @@ test "a pair is held the way round that's pressed, and the marked line outlasts 
     "Rule 4 one of two ways horned to horned, tailed and plain to plain",
   ]
   press_next(tab, "horned, tailed")
-  expect text_of(tab, ".legend li") == "1 horned, tailed | 1 plain" and standing(tab) == in_reach
+  expect legend(tab) == ["1 horned, tailed", "1 plain"] and standing(tab) == in_reach
   tab.click("Back")
 
   press_next(tab, "Would lose it")
@@ -349,10 +345,9 @@ test "a pair is held the way round that's pressed, and the marked line outlasts 
   expect standing(tab) == "The right answer was lost at meeting 1, by rule 4."
   expect text_of(tab, ".left-out") == "60 earlier lines are left out."
   press_line(tab, 1)
-  expect text_of(tab, ".legend li") == "1 tailed | 1 horned"
-    and text_of(tab, ".meetings") == "1 meeting"
+  expect legend(tab) == ["1 tailed", "1 horned"] and meetings(tab) == "1 meeting"
   tab.click("Forward")
-  expect text_of(tab, ".meetings") == "62 meetings"
+  expect meetings(tab) == "62 meetings"
 }
 
 test "reading what went wrong brings up the minutes of the whole replay, and leaves the trial" {
@@ -365,8 +360,8 @@ test "reading what went wrong brings up the minutes of the whole replay, and lea
   wait(3s)
   panel = tab.bounding_box(css("#minutes"))
   expect 0.0 <= panel.y <= 800.0 - panel.height and tab.is_focused(css("#minutes"))
-  expect tab.is_visible("Play") and text_of(tab, ".stepper output") == "1 horned | 1 plain"
-  expect text_of(tab, ".meetings") == "1 meeting" and standing(tab) == hopeless
+  expect tab.is_visible("Play") and counts(tab) == ["1 horned", "1 plain"]
+  expect meetings(tab) == "1 meeting" and standing(tab) == hopeless
   expect tab.texts(css(".lines li"))
     == ["The start", "Meeting 1 Rule 1 plain to winged and horned to horned"]
   expect tab.texts(css(".next .heading")) == ["Rule 1 changes nothing"]
@@ -382,9 +377,9 @@ test "reading a replay that had a chance shows where it was lost" {
   tab = open_paused(:majority, clerk.solution(:division))
   try_every_crowd(tab)
   tab.click("Read what went wrong")
-  expect text_of(tab, ".stepper output") == "2 horned | 2 hoofed"
+  expect counts(tab) == ["2 horned", "2 hoofed"]
   expect standing(tab) == "The right answer was lost at meeting 1, by rule 2."
-  expect titles(tab) == ["The start"] + titled(1, 3) and text_of(tab, ".mood b") == "Stalled."
+  expect titles(tab) == ["The start"] + titled(1, 3) and mood(tab) == "Stalled."
 }
 
 test "the minutes fit a phone, and new lines move no panel" {
@@ -404,39 +399,35 @@ test "the minutes fit a phone, and new lines move no panel" {
   }
 }
 
-fn counts(tab: BrowserTab) -> Text { text_of(tab, ".stepper output") }
-
-fn legend(tab: BrowserTab) -> Text { text_of(tab, ".legend li") }
-
 test "More and Fewer keep a line, and its mark follows the new counts" {
   set_time_limit(2m)
   tab = open_tie()
   introduce(tab, "horned", "horned")
   expect standing(tab) == "The right answer was lost at meeting 1, by rule 2."
   tab.click("More hoofed")
-  expect counts(tab) == "2 horned | 3 hoofed" and legend(tab) == "2 horned, winged | 3 hoofed"
-  expect text_of(tab, ".meetings") == "1 meeting" and tab.is_visible("Play")
-  expect text_of(tab, ".uses") == "used 0 times | used 1 time | used 0 times"
+  expect counts(tab) == ["2 horned", "3 hoofed"] and legend(tab) == ["2 horned, winged", "3 hoofed"]
+  expect meetings(tab) == "1 meeting" and tab.is_visible("Play")
+  expect uses(tab) == ["used 0 times", "used 1 time", "used 0 times"]
   expect titles(tab) == ["The start", "Meeting 1"] and marked(tab).is_empty()
   expect standing(tab) == in_reach
 
   tab.click("Fewer hoofed")
   expect marked(tab) == titled(1, 1)
   tab.click("Fewer hoofed")
-  expect legend(tab) == "2 horned, winged | 1 hoofed" and text_of(tab, ".answer b") == "all wings"
+  expect legend(tab) == ["2 horned, winged", "1 hoofed"] and right_answer(tab) == "all wings"
   expect titles(tab) == ["The start", "Meeting 1"] and marked(tab).is_empty()
   press_line(tab, 0)
-  expect legend(tab) == "1 hoofed | 2 horned"
+  expect legend(tab) == ["1 hoofed", "2 horned"]
 }
 
 test "a newcomer reopens the debate, drops the dimmed lines, and stays through a start over" {
   set_time_limit(2m)
   tab = open_tie()
   for _ in 0..2 { introduce(tab, "horned", "hoofed") }
-  expect text_of(tab, ".mood b") == "Agreed, and right."
+  expect mood(tab) == "Agreed, and right."
   tab.click("More horned")
-  expect legend(tab) == "1 horned | 4 plain" and text_of(tab, ".meetings") == "2 meetings"
-  expect text_of(tab, ".answer b") == "all wings" and text_of(tab, ".mood b") == "Debating."
+  expect legend(tab) == ["1 horned", "4 plain"] and meetings(tab) == "2 meetings"
+  expect right_answer(tab) == "all wings" and mood(tab) == "Debating."
   expect next(tab) == [
     "No rule fits plain to plain and plain to plain",
     "Rule 2 plain to winged and horned to horned, winged",
@@ -444,13 +435,13 @@ test "a newcomer reopens the debate, drops the dimmed lines, and stays through a
 
   press_line(tab, 1)
   tab.click("More hoofed")
-  expect legend(tab) == "2 hoofed | 2 horned | 2 plain" and text_of(tab, ".meetings") == "1 meeting"
+  expect legend(tab) == ["2 hoofed", "2 horned", "2 plain"] and meetings(tab) == "1 meeting"
   expect titles(tab) == ["The start", "Meeting 1"] and tab.is_disabled("Forward")
   expect next(tab).size == 6
     and next(tab).filter(row => row.contains("Would lose it"))
       == ["Rule 2 Would lose it horned to horned, winged and horned to horned, winged"]
   tab.click("Start over")
-  expect legend(tab) == "3 hoofed | 3 horned" and titles(tab) == ["The start"]
+  expect legend(tab) == ["3 hoofed", "3 horned"] and titles(tab) == ["The start"]
 }
 
 test "More keeps what went wrong and the trial, but starts a playing square over" {
@@ -458,11 +449,11 @@ test "More keeps what went wrong and the trial, but starts a playing square over
   tab = open_paused(:rumor, clerk.draft(:rumor))
   try_every_crowd(tab)
   for button in ["Read what went wrong", "More horned"] { tab.click(button) }
-  expect legend(tab) == "1 winged | 2 horned" and text_of(tab, ".meetings") == "1 meeting"
+  expect legend(tab) == ["1 winged", "2 horned"] and meetings(tab) == "1 meeting"
   expect standing(tab) == in_reach and report(tab)[0] == "Not passed"
   expect tab.name_of(css(".seat[aria-current=true]")).starts_with("2 horned and 1 plain:")
   for button in ["Play", "More plain"] { tab.click(button) }
-  expect legend(tab) == "2 horned | 2 plain" and text_of(tab, ".meetings") == "0 meetings"
+  expect legend(tab) == ["2 horned", "2 plain"] and meetings(tab) == "0 meetings"
   expect tab.is_visible("Pause")
 }
 
@@ -473,17 +464,17 @@ test "a thirteenth keeps the same lines, and leaves the pass, its stamp and Undo
   tab.click("Replace my rules with the clerk's")
   try_every_crowd(tab)
   tab.click("Skip 100 meetings")
-  (bodies, listed, uses) = (tab.texts(css(".legend li")), every_title(tab), text_of(tab, ".uses"))
+  (bodies, listed, used) = (legend(tab), every_title(tab), uses(tab))
   expect not bodies.any(it => it.ends_with(" hoofed"))
   tab.click("More hoofed")
-  expect tab.texts(css(".legend li")).sorted() == (bodies + ["1 hoofed"]).sorted()
-  expect text_of(tab, ".meetings") == "100 meetings" and text_of(tab, ".uses") == uses
+  expect legend(tab).sorted() == (bodies + ["1 hoofed"]).sorted()
+  expect meetings(tab) == "100 meetings" and uses(tab) == used
   expect every_title(tab) == listed
   expect text_of(tab, ".omission") == "The trial doesn't try crowds of more than 12."
 
   // Everyone has met by now, so the second of these strikes out some lines.
   for _ in 0..2 { tab.click("Fewer hoofed") }
-  expect counts(tab) == "7 horned | 4 hoofed" and every_title(tab).size < listed.size
+  expect counts(tab) == ["7 horned", "4 hoofed"] and every_title(tab).size < listed.size
   expect becomes_true(2s, () => standing(tab) == in_reach)
   expect report(tab)[0] == "Passed!"
   expect text_of(tab, ".stamp") == "Passed with {clerk.solution(:majority).size} rules"
@@ -497,9 +488,9 @@ test "when everyone of a kind has changed, Fewer strikes out the line that it ca
   tab = open_tie()
   for _ in 0..2 { introduce(tab, "horned", "hoofed") }
   tab.click("Fewer horned")
-  expect counts(tab) == "1 horned | 2 hoofed" and legend(tab) == "1 hoofed | 2 plain"
-  expect text_of(tab, ".meetings") == "1 meeting" and titles(tab) == ["The start", "Meeting 1"]
-  expect text_of(tab, ".uses") == "used 1 time | used 0 times | used 0 times"
+  expect counts(tab) == ["1 horned", "2 hoofed"] and legend(tab) == ["1 hoofed", "2 plain"]
+  expect meetings(tab) == "1 meeting" and titles(tab) == ["The start", "Meeting 1"]
+  expect uses(tab) == ["used 1 time", "used 0 times", "used 0 times"]
   expect standing(tab) == in_reach
 }
 
@@ -514,43 +505,43 @@ test "Fewer gives up an early line to keep nine later ones" {
   set_time_limit(2m)
   tab = open_three_horns()
   for _ in 0..8 { introduce(tab, "horned, winged", "plain") }
-  expect text_of(tab, ".meetings") == "10 meetings"
+  expect meetings(tab) == "10 meetings"
   tab.click("Fewer horned")
-  expect legend(tab) == "1 horned, winged | 9 winged | 1 horned"
-  expect text_of(tab, ".meetings") == "9 meetings"
-  expect text_of(tab, ".uses") == "used 0 times | used 9 times | used 0 times"
+  expect legend(tab) == ["1 horned, winged", "9 winged", "1 horned"]
+  expect meetings(tab) == "9 meetings"
+  expect uses(tab) == ["used 0 times", "used 9 times", "used 0 times"]
   expect every_title(tab) == ["The start"] + titled(1, 9)
   expect every_title(tab, "li:has(.mark)").is_empty()
-  expect text_of(tab, ".answer b") == "no wings" and standing(tab) == in_reach
+  expect right_answer(tab) == "no wings" and standing(tab) == in_reach
 }
 
 test "of two lines that can't both stay, Fewer keeps the earlier" {
   set_time_limit(2m)
   tab = open_three_horns()
-  expect text_of(tab, ".meetings") == "2 meetings"
+  expect meetings(tab) == "2 meetings"
   tab.click("Fewer horned")
-  expect legend(tab) == "1 tailed | 10 plain" and text_of(tab, ".meetings") == "1 meeting"
-  expect text_of(tab, ".uses") == "used 1 time | used 0 times | used 0 times"
+  expect legend(tab) == ["1 tailed", "10 plain"] and meetings(tab) == "1 meeting"
+  expect uses(tab) == ["used 1 time", "used 0 times", "used 0 times"]
 }
 
 test "meetings that changed nobody stop counting, with their rule's uses, once their two can't meet" {
   set_time_limit(2m)
   tab = open_crowd(:division, clerk.solution(:division), 2, 2)
   for _ in 0..3 { introduce(tab, "hoofed", "hoofed") }
-  expect text_of(tab, ".uses") == "used 0 times | used 0 times | used 3 times"
+  expect uses(tab) == ["used 0 times", "used 0 times", "used 3 times"]
   for _ in 0..2 {
     tab.click("Fewer hoofed")
-    expect text_of(tab, ".meetings") == "0 meetings"
-    expect text_of(tab, ".uses") == "used 0 times | used 0 times | used 0 times"
+    expect meetings(tab) == "0 meetings"
+    expect uses(tab) == ["used 0 times", "used 0 times", "used 0 times"]
   }
 
   for _ in 0..2 { tab.click("More hoofed") }
   introduce(tab, "hoofed", "hoofed")
   introduce(tab, "horned", "hoofed")
   tab.click("Fewer hoofed")
-  expect legend(tab) == "1 horned | 2 plain" and text_of(tab, ".meetings") == "1 meeting"
+  expect legend(tab) == ["1 horned", "2 plain"] and meetings(tab) == "1 meeting"
   expect titles(tab) == ["The start", "Meeting 1"]
-  expect text_of(tab, ".uses") == "used 1 time | used 0 times | used 0 times"
+  expect uses(tab) == ["used 1 time", "used 0 times", "used 0 times"]
 }
 
 test "More and Fewer drop the meetings under way, a pick and the rest of a replay" {
@@ -560,11 +551,11 @@ test "More and Fewer drop the meetings under way, a pick and the rest of a repla
   tab.click("1 horned and 8 plain: can stall")
   expect becomes_true(5s, () => titles(tab).size == 2)
   tab.click("Pause")
-  for name in ["horned", "plain", "plain"] { tab.click(css(".legend [data-tip={name}]")) }
+  press_bodies(tab, ["horned", "plain", "plain"])
   tab.click(each("More plain", "Fewer plain"))
   wait(4s)
   expect tab.is_visible("Play") and tab.is_visible("Press two creatures to introduce them.")
-  expect text_of(tab, ".meetings") == "1 meeting"
+  expect meetings(tab) == "1 meeting"
 }
 
 test "a line that was left out comes back when new counts mark it, at once or after a search" {
@@ -582,7 +573,7 @@ test "a line that was left out comes back when new counts mark it, at once or af
   expect every_title(tab) == ["The start", "Meeting 2"] + titled(63, 302)
   expect marked(tab) == titled(2, 2)
   press_line(tab, 2)
-  expect legend(tab) == "1 tailed | 1 horned | {others} plain"
+  expect legend(tab) == ["1 tailed", "1 horned", "{others} plain"]
 }
 
 test "the chart has a newcomer from meeting 0, and loses one who goes" {

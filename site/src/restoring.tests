@@ -1,7 +1,8 @@
 // Follows the rules behind a stamp from the trial, through the saved papers, back to the editor.
 import test_tabs { BrowserTab, TabStorageArea, css, open_tab, role, wait }
 import ./helpers {
-  choose, finished, in_other_tab, open_paused, report, sentences, store_rules, try_every_crowd,
+  choose, finished, in_other_tab, meetings, open_paused, report, sentences, store_rules,
+  try_every_crowd,
 }
 import ./rules { Rule }
 import ./sample_rules { both, spread, tell }
@@ -60,7 +61,7 @@ test "restoring is saved, starts the square over, clears the verdict and starts 
   tab.click("Skip 100 meetings")
   tab.press_in(restore, "enter")
   wait(1s)
-  expect tab.is_visible("0 meetings") and tab.count(css(".seat[data-outcome=untried]")) == 88
+  expect meetings(tab) == "0 meetings" and tab.count(css(".seat[data-outcome=untried]")) == 88
   expect tab.is_focused(css(".editor"))
   tab.reload()
   expect shows(tab, [both]) and tab.is_disabled("Undo")

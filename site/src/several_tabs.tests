@@ -1,7 +1,7 @@
 // Tabs that are open at the same time share their rules and stamps, but not their motion.
 import test_tabs { BrowserTab, becomes_true, css, wait }
 import ./clerk
-import ./helpers { choose, open_new, open_paused, report, sentences }
+import ./helpers { choose, meetings, open_new, open_paused, report, sentences }
 import ./sample_rules { both }
 import ./wording
 
@@ -20,7 +20,7 @@ test "work on another motion leaves a tab's motion, square and trial alone" {
   wait(100ms)
   expect report(first) == ["In session…"]
   expect becomes_true(10s, () => first.is_visible("Passed!"))
-  expect heading(first) == "Motion 6 · The Division" and first.is_visible("100 meetings")
+  expect heading(first) == "Motion 6 · The Division" and meetings(first) == "100 meetings"
   expect report(first)[1] == "82 crowds were tried, and every one settles on the right answer."
   expect second.attribute(css(".passed"), "data-tip") == "The Division"
   expect heading(second) == "Motion 7 · The Majority"

@@ -1,6 +1,9 @@
 import test_tabs { BrowserTab, css, open_blank_tab, open_tab, wait }
 import ./clerk
-import ./helpers { choose, color_at, open_paused }
+import ./helpers {
+  choose, color_at, counts, legend, meetings, open_crowd, open_paused, press_bodies, right_answer,
+  uses,
+}
 import ./rules { Role, Rule }
 
 with test_tabs
@@ -11,8 +14,6 @@ test "each motion brings its own crowd to the square" {
   choose(tab, :majority)
   expect tab.name_of(css("#crowd")) == "10 creatures in the square"
 }
-
-fn meetings(tab: BrowserTab) -> Text { tab.texts(css(".meetings"))[0] }
 
 // Positions are in the picture's own units, of which it's 800 wide.
 fn press_at(tab: BrowserTab, x: F64, y: F64) {
@@ -28,22 +29,17 @@ fn paint_at(tab: BrowserTab, x: F64, y: F64) -> Text {
 }
 
 // The horned one stands at x = 125, and the plain one at x = 675.
-fn open_with_two() -> BrowserTab {
-  tab = open_paused(:rumor, clerk.draft(:rumor))
-  for _ in 0..7 { tab.click("Fewer plain") }
-
-  tab
-}
+fn open_with_two() -> BrowserTab { open_crowd(:rumor, clerk.draft(:rumor), 1, 1, pace: 1) }
 
 test "the right answer follows who came, and not the limbs that are left" {
   tab = open_paused(:seconder, [Rule(Role(sheds: [:horn]), Role(sheds: [:horn]))])
   tab.click("Skip 100 meetings")
-  expect tab.texts(css(".stepper output")) == ["3 horned", "6 plain"]
-  expect tab.texts(css(".answer b")) == ["all wings"]
+  expect counts(tab) == ["3 horned", "6 plain"]
+  expect right_answer(tab) == "all wings"
   tab.click("Fewer horned")
   tab.click("Fewer horned")
-  expect tab.texts(css(".answer b")) == ["no wings"]
-  expect tab.texts(css(".legend li")) == ["7 plain"] and meetings(tab) == "98 meetings"
+  expect right_answer(tab) == "no wings"
+  expect legend(tab) == ["7 plain"] and meetings(tab) == "98 meetings"
 }
 
 test "a crowd has at least two creatures, and at most twelve of a kind" {
@@ -51,8 +47,7 @@ test "a crowd has at least two creatures, and at most twelve of a kind" {
   tab = open_with_two()
   expect tab.is_disabled("Fewer plain") and tab.is_disabled("Fewer horned")
   for _ in 0..11 { tab.click("More horned") }
-  expect tab.is_disabled("More horned")
-    and tab.texts(css(".stepper output")) == ["12 horned", "1 plain"]
+  expect tab.is_disabled("More horned") and counts(tab) == ["12 horned", "1 plain"]
 }
 
 test "time can be paused, stepped, skipped and played" {
@@ -66,7 +61,7 @@ test "time can be paused, stepped, skipped and played" {
   expect meetings(tab) == "2 meetings"
   tab.click("Skip 100 meetings")
   expect meetings(tab) == "102 meetings"
-  expect tab.texts(css(".uses")) == ["used 0 times", "used 102 times"]
+  expect uses(tab) == ["used 0 times", "used 102 times"]
   tab.click("Play")
   wait(3s)
   expect meetings(tab) != "102 meetings"
@@ -77,8 +72,7 @@ test "changing a rule starts the same crowd over" {
   tab.click("More horned")
   tab.click("Skip 100 meetings")
   tab.click("Add a rule")
-  expect meetings(tab) == "0 meetings"
-    and tab.texts(css(".stepper output")) == ["2 horned", "8 plain"]
+  expect meetings(tab) == "0 meetings" and counts(tab) == ["2 horned", "8 plain"]
 }
 
 test "each creature is painted with its own body" {
@@ -109,7 +103,7 @@ test "a creature that's pressed in the square stays picked, and comes with the b
   press_at(tab, 675.0, 200.0)
   tab.click("Skip 100 meetings")
   expect tab.texts(css(".legend [aria-pressed=true]")) == ["1 winged"]
-  tab.click(css(".legend [data-tip=horned]"))
+  press_bodies(tab, ["horned"])
   wait(4s)
   expect meetings(tab) == "101 meetings"
 }
