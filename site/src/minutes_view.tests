@@ -4,44 +4,19 @@ import ./helpers {
   choose, color_at, counts, introduce, legend, meetings, mood, open_crowd, open_paused,
   press_bodies, report, right_answer, store_rules, text_of, try_every_crowd, uses,
 }
+import ./minutes_helpers {
+  every_title, hopeless, in_reach, is_in_sight, marked, next, open_tie, press_line, stall_the_tie,
+  standing, titled, titles,
+}
 import ./motions { Motion }
 import ./rules { Role, Rule }
-import ./sample_rules { fidget, lose_heart, tail_race, wag }
+import ./sample_rules { fidget, tail_race, wag }
 
 with test_tabs
-
-fn open_tie() -> BrowserTab { open_crowd(:majority, clerk.solution(:division), 2, 2) }
-
-fn stall_the_tie(tab: BrowserTab) {
-  introduce(tab, "hoofed", "hoofed")
-  introduce(tab, "horned", "hoofed")
-  introduce(tab, "horned", "plain")
-  introduce(tab, "horned, winged", "hoofed")
-}
-
-fn titles(tab: BrowserTab, kind: Str = "li") -> List<Text> { tab.texts(css(".lines {kind} b")) }
-
-fn titled(from: Int, to: Int) -> List<Text> {
-  List.filled_by(to + 1 - from, at => "Meeting {from + at}")
-}
 
 // Only the lines near those in sight are drawn, but each is told how many there are.
 fn line_count(tab: BrowserTab) -> Int? {
   tab.attribute(css(".lines li:has([aria-current=true])"), "aria-setsize")?.to_int()
-}
-
-// Reads the list by scrolling from its end to its start.
-fn every_title(tab: BrowserTab, kind: Str = "li") -> List<Text> {
-  tab.scroll_by(css(".lines"), 0, 100_000)
-  var seen = Set<Text>()
-  for _ in 0..100 {
-    wait(200ms)
-    for title in titles(tab, kind).reversed() { seen.add(title) }
-    if tab.count(css("#line-0")) == 1 { return seen.keys().reversed() }
-    tab.scroll_by(css(".lines"), 0, -400)
-  }
-
-  panic("the list never came to its start")
 }
 
 fn scroll_to_line(tab: BrowserTab, number: Int) {
@@ -53,22 +28,6 @@ fn scroll_to_line(tab: BrowserTab, number: Int) {
 
   panic("the list has no such line")
 }
-
-fn is_in_sight(tab: BrowserTab, number: Int) -> Bool {
-  (line, list) = (tab.bounding_box(css("#line-{number}")), tab.bounding_box(css(".lines")))
-  list.y - 1.0 <= line.y <= list.y + list.height - line.height + 1.0
-}
-
-fn press_line(tab: BrowserTab, number: Int) { tab.click(css("#line-{number}")) }
-
-const in_reach = "The right answer is still in reach."
-const hopeless = "These rules can never bring this crowd to the right answer."
-
-fn standing(tab: BrowserTab) -> Text { text_of(tab, "#minutes [role=status]") }
-
-fn marked(tab: BrowserTab) -> List<Text> { titles(tab, "li:has(.mark)") }
-
-fn next(tab: BrowserTab) -> List<Text> { tab.texts(css(".next button")) }
 
 fn next_marks(tab: BrowserTab) -> Int { tab.count(css(".next .mark")) }
 
@@ -396,195 +355,5 @@ test "the minutes fit a phone, and new lines move no panel" {
     for _ in 0..3 { tab.click("Skip 100 meetings") }
     expect tab.bounding_boxes(css("main section")) == panels and line_count(tab) == 241
     expect not tab.overflows_horizontally(css("html, .rows, .meeting, .steps"))
-  }
-}
-
-test "More and Fewer keep a line, and its mark follows the new counts" {
-  set_time_limit(2m)
-  tab = open_tie()
-  introduce(tab, "horned", "horned")
-  expect standing(tab) == "The right answer was lost at meeting 1, by rule 2."
-  tab.click("More hoofed")
-  expect counts(tab) == ["2 horned", "3 hoofed"] and legend(tab) == ["2 horned, winged", "3 hoofed"]
-  expect meetings(tab) == "1 meeting" and tab.is_visible("Play")
-  expect uses(tab) == ["used 0 times", "used 1 time", "used 0 times"]
-  expect titles(tab) == ["The start", "Meeting 1"] and marked(tab).is_empty()
-  expect standing(tab) == in_reach
-
-  tab.click("Fewer hoofed")
-  expect marked(tab) == titled(1, 1)
-  tab.click("Fewer hoofed")
-  expect legend(tab) == ["2 horned, winged", "1 hoofed"] and right_answer(tab) == "all wings"
-  expect titles(tab) == ["The start", "Meeting 1"] and marked(tab).is_empty()
-  press_line(tab, 0)
-  expect legend(tab) == ["1 hoofed", "2 horned"]
-}
-
-test "a newcomer reopens the debate, drops the dimmed lines, and stays through a start over" {
-  set_time_limit(2m)
-  tab = open_tie()
-  for _ in 0..2 { introduce(tab, "horned", "hoofed") }
-  expect mood(tab) == "Agreed, and right."
-  tab.click("More horned")
-  expect legend(tab) == ["1 horned", "4 plain"] and meetings(tab) == "2 meetings"
-  expect right_answer(tab) == "all wings" and mood(tab) == "Debating."
-  expect next(tab) == [
-    "No rule fits plain to plain and plain to plain",
-    "Rule 2 plain to winged and horned to horned, winged",
-  ]
-
-  press_line(tab, 1)
-  tab.click("More hoofed")
-  expect legend(tab) == ["2 hoofed", "2 horned", "2 plain"] and meetings(tab) == "1 meeting"
-  expect titles(tab) == ["The start", "Meeting 1"] and tab.is_disabled("Forward")
-  expect next(tab).size == 6
-    and next(tab).filter(row => row.contains("Would lose it"))
-      == ["Rule 2 Would lose it horned to horned, winged and horned to horned, winged"]
-  tab.click("Start over")
-  expect legend(tab) == ["3 hoofed", "3 horned"] and titles(tab) == ["The start"]
-}
-
-test "More keeps what went wrong and the trial, but starts a playing square over" {
-  set_time_limit(2m)
-  tab = open_paused(:rumor, clerk.draft(:rumor))
-  try_every_crowd(tab)
-  for button in ["Read what went wrong", "More horned"] { tab.click(button) }
-  expect legend(tab) == ["1 winged", "2 horned"] and meetings(tab) == "1 meeting"
-  expect standing(tab) == in_reach and report(tab)[0] == "Not passed"
-  expect tab.name_of(css(".seat[aria-current=true]")).starts_with("2 horned and 1 plain:")
-  for button in ["Play", "More plain"] { tab.click(button) }
-  expect legend(tab) == ["2 horned", "2 plain"] and meetings(tab) == "0 meetings"
-  expect tab.is_visible("Pause")
-}
-
-test "a thirteenth keeps the same lines, and leaves the pass, its stamp and Undo alone" {
-  set_time_limit(3m)
-  tab = open_crowd(:majority, [], 7, 5)
-  tab.click(css(".order-paper summary"))
-  tab.click("Replace my rules with the clerk's")
-  try_every_crowd(tab)
-  tab.click("Skip 100 meetings")
-  (bodies, listed, used) = (legend(tab), every_title(tab), uses(tab))
-  expect not bodies.any(it => it.ends_with(" hoofed"))
-  tab.click("More hoofed")
-  expect legend(tab).sorted() == (bodies + ["1 hoofed"]).sorted()
-  expect meetings(tab) == "100 meetings" and uses(tab) == used
-  expect every_title(tab) == listed
-  expect text_of(tab, ".omission") == "The trial doesn't try crowds of more than 12."
-
-  // Everyone has met by now, so the second of these strikes out some lines.
-  for _ in 0..2 { tab.click("Fewer hoofed") }
-  expect counts(tab) == ["7 horned", "4 hoofed"] and every_title(tab).size < listed.size
-  expect becomes_true(2s, () => standing(tab) == in_reach)
-  expect report(tab)[0] == "Passed!"
-  expect text_of(tab, ".stamp") == "Passed with {clerk.solution(:majority).size} rules"
-  expect tab.is_disabled("Redo")
-  tab.click("Undo")
-  expect tab.count(css(".sentence")) == 0 and tab.is_disabled("Undo")
-}
-
-test "when everyone of a kind has changed, Fewer strikes out the line that it can't do without" {
-  set_time_limit(2m)
-  tab = open_tie()
-  for _ in 0..2 { introduce(tab, "horned", "hoofed") }
-  tab.click("Fewer horned")
-  expect counts(tab) == ["1 horned", "2 hoofed"] and legend(tab) == ["1 hoofed", "2 plain"]
-  expect meetings(tab) == "1 meeting" and titles(tab) == ["The start", "Meeting 1"]
-  expect uses(tab) == ["used 1 time", "used 0 times", "used 0 times"]
-  expect standing(tab) == in_reach
-}
-
-fn open_three_horns() -> BrowserTab {
-  tab = open_crowd(:odd, clerk.solution(:odd), 3, 9)
-  introduce(tab, "horned", "horned")
-  introduce(tab, "horned", "plain")
-  tab
-}
-
-test "Fewer gives up an early line to keep nine later ones" {
-  set_time_limit(2m)
-  tab = open_three_horns()
-  for _ in 0..8 { introduce(tab, "horned, winged", "plain") }
-  expect meetings(tab) == "10 meetings"
-  tab.click("Fewer horned")
-  expect legend(tab) == ["1 horned, winged", "9 winged", "1 horned"]
-  expect meetings(tab) == "9 meetings"
-  expect uses(tab) == ["used 0 times", "used 9 times", "used 0 times"]
-  expect every_title(tab) == ["The start"] + titled(1, 9)
-  expect every_title(tab, "li:has(.mark)").is_empty()
-  expect right_answer(tab) == "no wings" and standing(tab) == in_reach
-}
-
-test "of two lines that can't both stay, Fewer keeps the earlier" {
-  set_time_limit(2m)
-  tab = open_three_horns()
-  expect meetings(tab) == "2 meetings"
-  tab.click("Fewer horned")
-  expect legend(tab) == ["1 tailed", "10 plain"] and meetings(tab) == "1 meeting"
-  expect uses(tab) == ["used 1 time", "used 0 times", "used 0 times"]
-}
-
-test "meetings that changed nobody stop counting, with their rule's uses, once their two can't meet" {
-  set_time_limit(2m)
-  tab = open_crowd(:division, clerk.solution(:division), 2, 2)
-  for _ in 0..3 { introduce(tab, "hoofed", "hoofed") }
-  expect uses(tab) == ["used 0 times", "used 0 times", "used 3 times"]
-  for _ in 0..2 {
-    tab.click("Fewer hoofed")
-    expect meetings(tab) == "0 meetings"
-    expect uses(tab) == ["used 0 times", "used 0 times", "used 0 times"]
-  }
-
-  for _ in 0..2 { tab.click("More hoofed") }
-  introduce(tab, "hoofed", "hoofed")
-  introduce(tab, "horned", "hoofed")
-  tab.click("Fewer hoofed")
-  expect legend(tab) == ["1 horned", "2 plain"] and meetings(tab) == "1 meeting"
-  expect titles(tab) == ["The start", "Meeting 1"]
-  expect uses(tab) == ["used 1 time", "used 0 times", "used 0 times"]
-}
-
-test "More and Fewer drop the meetings under way, a pick and the rest of a replay" {
-  set_time_limit(2m)
-  tab = open_paused(:rumor, clerk.draft(:rumor))
-  try_every_crowd(tab)
-  tab.click("1 horned and 8 plain: can stall")
-  expect becomes_true(5s, () => titles(tab).size == 2)
-  tab.click("Pause")
-  press_bodies(tab, ["horned", "plain", "plain"])
-  tab.click(each("More plain", "Fewer plain"))
-  wait(4s)
-  expect tab.is_visible("Play") and tab.is_visible("Press two creatures to introduce them.")
-  expect meetings(tab) == "1 meeting"
-}
-
-test "a line that was left out comes back when new counts mark it, at once or after a search" {
-  set_time_limit(3m)
-  others = each(2, 12)
-  tab = open_crowd(:seconder, lose_heart, 1, others)
-  introduce(tab, "plain", "plain")
-  introduce(tab, "horned", "plain")
-  for _ in 0..3 { tab.click("Skip 100 meetings") }
-  expect text_of(tab, ".left-out") == "62 earlier lines are left out."
-  tab.click("More horned")
-  expect standing(tab).starts_with("Working out") == (others == 12)
-  lost = "The right answer was lost at meeting 2, by rule 3."
-  expect becomes_true(2s, () => standing(tab) == lost) and is_in_sight(tab, 302)
-  expect every_title(tab) == ["The start", "Meeting 2"] + titled(63, 302)
-  expect marked(tab) == titled(2, 2)
-  press_line(tab, 2)
-  expect legend(tab) == ["1 tailed", "1 horned", "{others} plain"]
-}
-
-test "the chart has a newcomer from meeting 0, and loses one who goes" {
-  set_time_limit(2m)
-  tab = open_crowd(:rumor, clerk.draft(:rumor), 1, 1)
-  introduce(tab, "horned", "plain")
-  box = tab.bounding_box(css("#chart"))
-  (horned, plain) = ("#b57d1f", "#6c5fb5")
-  for (button, middle) in [("More horned", horned), ("Fewer horned", ""), ("More plain", plain)] {
-    tab.click(button)
-    bands = [0.4, 0.6].map(down => color_at(tab, "#chart", 5.0, box.height * down))
-    expect bands.join("") == if middle == "" { horned + plain } else { middle + middle }
   }
 }

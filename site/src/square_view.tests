@@ -42,14 +42,6 @@ test "the right answer follows who came, and not the limbs that are left" {
   expect legend(tab) == ["7 plain"] and meetings(tab) == "98 meetings"
 }
 
-test "a crowd has at least two creatures, and at most twelve of a kind" {
-  set_time_limit(2m)
-  tab = open_with_two()
-  expect tab.is_disabled("Fewer plain") and tab.is_disabled("Fewer horned")
-  for _ in 0..11 { tab.click("More horned") }
-  expect tab.is_disabled("More horned") and counts(tab) == ["12 horned", "1 plain"]
-}
-
 test "time can be paused, stepped, skipped and played" {
   set_time_limit(2m)
   tab = open_paused(:rumor, [Rule(Role(has: [:tail]), Role()), Rule {}])
