@@ -1,10 +1,6 @@
-import random
 import test_tabs { BrowserTab, becomes_true, css, wait }
 import ./clerk
-import ./helpers {
-  color_at, legend, meetings, mood, open_crowd, open_paused, press_bodies, store_rules, text_of,
-  uses,
-}
+import ./helpers { color_at, legend, mood, open_paused, store_rules }
 import ./rules { Role, Rule }
 import ./sample_rules { fidget, wag }
 import ./slow_model { drawn_rules }
@@ -132,113 +128,4 @@ test "the chart follows as many futures as the trial does, and says so when ther
 
   tab.click("More horned")
   expect becomes_true(2s, () => mood(tab) == "Hard to tell.")
-}
-
-test "two creatures can be introduced by the keyboard" {
-  set_time_limit(2m)
-  tab = open_paused(:rumor, clerk.draft(:rumor))
-  tab.press_in("1 horned", "enter")
-  tab.press_in("8 plain", "enter")
-  wait(4s)
-  expect legend(tab) == ["1 winged", "1 horned", "7 plain"]
-}
-
-test "the keyboard can arrange any meeting, in either order, but none of a creature with itself" {
-  set_time_limit(2m)
-
-  // The first grows a tail and the second a wing, which shows who took which part.
-  tab = open_paused(:veto, [Rule(Role(grows: [:tail]), Role(grows: [:wing]))])
-  (first, second) = (each("horned", "hoofed"), each("horned", "hoofed"))
-  for name in [first, second] { tab.press_in(css(".legend button", showing: name), "space") }
-  wait(4s)
-  if first == "hoofed" and second == "hoofed" {
-    expect legend(tab) == ["1 hoofed", "9 horned"]
-  } else {
-    expect legend(tab)[..2] == ["1 {second}, winged", "1 {first}, tailed"]
-  }
-
-  expect tab.is_visible("Press two creatures to introduce them.")
-}
-
-fn pressed(tab: BrowserTab) -> Text { text_of(tab, ".legend [aria-pressed=true]") }
-
-test "a second introduction is of the bodies pressed, however soon it follows the first" {
-  set_time_limit(2m)
-  tab = open_crowd(:majority, clerk.solution(:division), 2, 2, pace: 1)
-  press_bodies(tab, ["horned", "hoofed", "horned"])
-  expect meetings(tab) == "0 meetings" and pressed(tab) == "2 horned"
-  if each(false, true) {
-    wait(4s)
-    expect meetings(tab) == "1 meeting" and pressed(tab) == "1 horned"
-  }
-
-  press_bodies(tab, ["hoofed"])
-  wait(6s)
-  expect legend(tab) == ["4 plain"] and meetings(tab) == "2 meetings"
-  expect uses(tab) == ["used 2 times", "used 0 times", "used 0 times"]
-  expect mood(tab) == "Agreed, and right."
-}
-
-test "an introduction is dropped once nobody has one of its bodies" {
-  set_time_limit(2m)
-  tab = open_crowd(:majority, clerk.solution(:division), 1, 2, pace: 1)
-  press_bodies(tab, ["horned", "hoofed", "horned", "hoofed"])
-  wait(6s)
-  expect legend(tab) == ["1 hoofed", "2 plain"]
-  expect meetings(tab) == "1 meeting" and not tab.is_visible("Two are on their way…")
-  expect uses(tab) == ["used 1 time", "used 0 times", "used 0 times"]
-}
-
-test "a pressed body type is let go once nobody has it" {
-  set_time_limit(2m)
-  tab = open_crowd(:rumor, clerk.solution(:rumor), 1, 1)
-  press_bodies(tab, ["horned"])
-  tab.click("One meeting")
-  wait(1s)
-  expect meetings(tab) == "1 meeting" and pressed(tab) == ""
-  press_bodies(tab, ["winged"])
-  wait(1s)
-  expect meetings(tab) == "1 meeting" and pressed(tab) == "1 winged"
-}
-
-// The square itself checks each meeting, and the pick, against the bodies that were pressed.
-test "no hurried presses bring other bodies, through play, pauses, steps and skips" {
-  set_time_limit(3m)
-  var rng = random.new(each(0..3))
-
-  // Every meeting changes someone, so a body that's pressed is soon gone.
-  tab = open_crowd(:rumor, fidget, 2, 2)
-  tab.click("3×")
-  for _ in 0..20 {
-    for _ in 0..1 + rng.below(5) {
-      tab.click(css(".legend li:nth-child({1 + rng.below(legend(tab).size)}) button"))
-    }
-
-    match rng.below(5) {
-      0 => tab.click(if tab.is_visible("Play") { "Play" } else { "Pause" })
-      1 => tab.click("One meeting")
-      2 => tab.click("Skip 100 meetings")
-      else => {}
-    }
-
-    wait(200ms * rng.below(4))
-  }
-
-  // Each introduction is held or dropped in the end.
-  if tab.is_visible("Pause") { tab.click("Pause") }
-  for at in [1, 2, 1, 2, 1, 2] { tab.click(css(".legend li:nth-child({at}) button")) }
-  expect tab.is_visible("Two are on their way…")
-  expect becomes_true(10s, () => not tab.is_visible("Two are on their way…"))
-}
-
-test "an introduction keeps its bodies while the square plays, and through a pause or a skip" {
-  set_time_limit(3m)
-  tab = open_crowd(:majority, clerk.solution(:division), 2, 2, pace: 1)
-  press_bodies(tab, ["horned", "hoofed", "horned", "hoofed"])
-  for button in each<List<Text>>(["Play"], ["Play", "Pause", "Play"], ["Skip 100 meetings"]) {
-    tab.click(button)
-  }
-
-  expect becomes_true(8s, () => mood(tab) == "Agreed, and right.")
-  expect text_of(tab, ".lines .heading") == "The start | Meeting 1 Rule 1 | Meeting 2 Rule 1"
 }

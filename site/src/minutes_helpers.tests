@@ -41,7 +41,9 @@ pub fn press_line(tab: BrowserTab, number: Int) { tab.click(css("#line-{number}"
 pub fn next(tab: BrowserTab) -> List<Text> { tab.texts(css(".next button")) }
 
 // The Division's rules can lose a tie, which The Majority has to get right.
-pub fn open_tie() -> BrowserTab { open_crowd(:majority, clerk.solution(:division), 2, 2) }
+pub fn open_tie(pace: Int = 10) -> BrowserTab {
+  open_crowd(:majority, clerk.solution(:division), 2, 2, pace: pace)
+}
 
 // Holds four meetings. The first changes nobody, and the third loses the right answer.
 pub fn stall_the_tie(tab: BrowserTab) {

@@ -276,8 +276,7 @@ test "pressing a next meeting after going back strikes out the later lines" {
 
 test "a press holds one meeting, and no other can be pressed while it's under way" {
   set_time_limit(2m)
-  tab = open_tie()
-  tab.click("1×")
+  tab = open_tie(pace: 1)
   tab.press_in(css(".next button", showing: "Rule 1"), "enter")
   for key in ["enter", "shift+tab", "enter"] { tab.press(key) }
   expect tab.count(css(".next [aria-disabled=true]")) == 3
