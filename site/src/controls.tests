@@ -1,6 +1,10 @@
-import test_tabs { BrowserTab, css }
+import test_tabs { BrowserTab, css, wait }
 import ./clerk
-import ./helpers { choose, counts, open_paused, report, right_answer, try_every_crowd }
+import ./helpers {
+  choose, counts, legend, meetings, open_crowd, open_paused, report, right_answer, try_every_crowd,
+  uses,
+}
+import ./rules { Role, Rule }
 
 with test_tabs
 
@@ -61,4 +65,42 @@ test "the note fits just below the counts, whose buttons stay put as it comes an
     tab.click("Fewer horned")
     expect note(tab) == "" and tab.bounding_boxes(css(".stepper button")) == buttons
   }
+}
+
+test "the right answer follows who came, and not the limbs that are left" {
+  tab = open_paused(:seconder, [Rule(Role(sheds: [:horn]), Role(sheds: [:horn]))])
+  tab.click("Skip 100 meetings")
+  expect counts(tab) == ["3 horned", "6 plain"]
+  expect right_answer(tab) == "all wings"
+  tab.click("Fewer horned")
+  tab.click("Fewer horned")
+  expect right_answer(tab) == "no wings"
+  expect legend(tab) == ["7 plain"] and meetings(tab) == "98 meetings"
+}
+
+test "time can be paused, stepped, skipped and played" {
+  set_time_limit(2m)
+  tab = open_paused(:rumor, [Rule(Role(has: [:tail]), Role()), Rule {}])
+  wait(3s)
+  expect meetings(tab) == "0 meetings"
+  tab.click("One meeting")
+  tab.click("One meeting")
+  wait(6s)
+  expect meetings(tab) == "2 meetings"
+  tab.click("Skip 100 meetings")
+  expect meetings(tab) == "102 meetings"
+  expect uses(tab) == ["used 0 times", "used 102 times"]
+  tab.click("Play")
+  wait(3s)
+  expect meetings(tab) != "102 meetings"
+}
+
+test "at ten times the speed, two creatures meet many times in three seconds" {
+  set_time_limit(2m)
+
+  // A meeting takes from 0.8 to about 2 seconds, with the walk.
+  tab = open_crowd(:rumor, clerk.draft(:rumor), 1, 1, pace: 10)
+  tab.click("Play")
+  wait(3s)
+  expect meetings(tab).cut(' ').0.to_int() is some(14..=38)
 }

@@ -1,6 +1,7 @@
 import test_tabs { BrowserTab, becomes_true, css, open_tab, wait }
 import ./clerk
 import ./helpers { choose, counts, meetings, mood, open_paused, report, try_every_crowd }
+import ./minutes_helpers { hopeless, press_line, standing, titled, titles }
 import ./rules { Role, Rule }
 import ./sample_rules { spread }
 import ./slow_model { drawn_rules }
@@ -212,4 +213,36 @@ test "a replay leaves the page where it is if the square is already in view besi
   minutes = tab.bounding_box(css("#minutes"))
   tab.click("Watch it go wrong")
   expect shows_whole_picture(tab, 900) and tab.bounding_box(css("#minutes")) == minutes
+}
+
+test "reading what went wrong brings up the minutes of the whole replay, and leaves the trial" {
+  set_time_limit(2m)
+  tab = open_paused(:rumor, clerk.draft(:rumor))
+  tab.resize(each(390, 1366), 800)
+  try_every_crowd(tab)
+  tab.click("Play")
+  tab.press_in("Read what went wrong", "enter")
+  wait(3s)
+  panel = tab.bounding_box(css("#minutes"))
+  expect 0.0 <= panel.y <= 800.0 - panel.height and tab.is_focused(css("#minutes"))
+  expect tab.is_visible("Play") and counts(tab) == ["1 horned", "1 plain"]
+  expect meetings(tab) == "1 meeting" and standing(tab) == hopeless
+  expect tab.texts(css(".lines li"))
+    == ["The start", "Meeting 1 Rule 1 plain to winged and horned to horned"]
+  expect tab.texts(css(".next .heading")) == ["Rule 1 changes nothing"]
+
+  press_line(tab, 0)
+  expect report(tab)[0] == "Not passed"
+  tab.click("Add a rule")
+  expect titles(tab) == ["The start"]
+}
+
+test "reading a replay that had a chance shows where it was lost" {
+  set_time_limit(2m)
+  tab = open_paused(:majority, clerk.solution(:division))
+  try_every_crowd(tab)
+  tab.click("Read what went wrong")
+  expect counts(tab) == ["2 horned", "2 hoofed"]
+  expect standing(tab) == "The right answer was lost at meeting 1, by rule 2."
+  expect titles(tab) == ["The start"] + titled(1, 3) and mood(tab) == "Stalled."
 }

@@ -1,4 +1,5 @@
 import ./body { hoofed, horned, plain }
+import ./clerk
 import ./sample_rules { cancel }
 
 test "a meeting leaves the bystanders alone, even those with the same body" {
@@ -24,4 +25,10 @@ test "nobody stands in to meet itself" {
   expect recast([plain, horned, hoofed], twins, none, 1) is none
   expect recast([plain, horned, hoofed], twins, 1, 2) is none
   expect recast([horned, horned], twins, none, 0) == Couple { first: 1, second: 0 }
+}
+
+test "a route is cast with the bodies that creatures have by then" {
+  route = [Pair { first: hoofed, second: horned }, Pair { first: plain, second: plain }]
+  expect Crowd([horned, horned, hoofed]).cast(clerk.solution(:division), route)
+    == [Couple { first: 2, second: 1 }, Couple { first: 1, second: 2 }]
 }

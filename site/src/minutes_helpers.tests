@@ -38,7 +38,10 @@ pub fn is_in_sight(tab: BrowserTab, number: Int) -> Bool {
 
 pub fn press_line(tab: BrowserTab, number: Int) { tab.click(css("#line-{number}")) }
 
+// The rows under "Who could meet next".
 pub fn next(tab: BrowserTab) -> List<Text> { tab.texts(css(".next button")) }
+
+pub fn next_marks(tab: BrowserTab) -> Int { tab.count(css(".next .mark")) }
 
 // The Division's rules can lose a tie, which The Majority has to get right.
 pub fn open_tie(pace: Int = 10) -> BrowserTab {

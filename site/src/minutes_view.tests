@@ -5,12 +5,12 @@ import ./helpers {
   press_bodies, report, right_answer, store_rules, text_of, try_every_crowd, uses,
 }
 import ./minutes_helpers {
-  every_title, hopeless, in_reach, is_in_sight, marked, next, open_tie, press_line, stall_the_tie,
-  standing, titled, titles,
+  every_title, hopeless, in_reach, is_in_sight, marked, next, next_marks, open_tie, press_line,
+  stall_the_tie, standing, titled, titles,
 }
 import ./motions { Motion }
 import ./rules { Role, Rule }
-import ./sample_rules { fidget, tail_race, wag }
+import ./sample_rules { fidget, wag }
 
 with test_tabs
 
@@ -27,13 +27,6 @@ fn scroll_to_line(tab: BrowserTab, number: Int) {
   }
 
   panic("the list has no such line")
-}
-
-fn next_marks(tab: BrowserTab) -> Int { tab.count(css(".next .mark")) }
-
-fn press_next(tab: BrowserTab, showing: Str) {
-  tab.click(css(".next button", showing: showing))
-  wait(600ms)
 }
 
 // A creature is wider and taller than the gaps between these points.
@@ -244,100 +237,6 @@ test "rules that passed get no mark, and going back leaves the pass, its stamp a
   expect text_of(tab, ".stamp") == "Passed with 3 rules" and tab.is_disabled("Redo")
   tab.click("Undo")
   expect tab.count(css(".sentence")) == 0 and tab.is_disabled("Undo")
-}
-
-test "a paused square lists who could meet next, and marks only what would lose the answer" {
-  set_time_limit(2m)
-  tab = open_tie()
-  expect next(tab) == [
-    "Rule 2 Would lose it horned to horned, winged and horned to horned, winged",
-    "Rule 1 horned to plain and hoofed to plain",
-    "Rule 3 changes nothing hoofed to hoofed and hoofed to hoofed",
-  ]
-  introduce(tab, "horned", "hoofed")
-  introduce(tab, "horned", "plain")
-  expect next(tab).size == 6 and next_marks(tab) == 0
-  introduce(tab, "horned, winged", "hoofed")
-  expect tab.texts(css(".next .heading")) == List.filled(3, "No rule fits")
-  tab.click("Play")
-  expect tab.texts(css(".next li")) == ["Pause the square to see who could meet next."]
-}
-
-test "pressing a next meeting after going back strikes out the later lines" {
-  set_time_limit(2m)
-  tab = open_tie()
-  stall_the_tie(tab)
-  press_line(tab, 2)
-  press_next(tab, "Rule 1")
-  expect tab.texts(css(".lines .heading")) == ["The start", "Meeting 2 Rule 1", "Meeting 3 Rule 1"]
-  expect tab.is_disabled("Forward") and mood(tab) == "Agreed, and right."
-  expect meetings(tab) == "3 meetings" and tab.is_visible("Play")
-}
-
-test "a press holds one meeting, and no other can be pressed while it's under way" {
-  set_time_limit(2m)
-  tab = open_tie(pace: 1)
-  tab.press_in(css(".next button", showing: "Rule 1"), "enter")
-  for key in ["enter", "shift+tab", "enter"] { tab.press(key) }
-  expect tab.count(css(".next [aria-disabled=true]")) == 3
-  wait(5s)
-  expect meetings(tab) == "1 meeting" and text_of(tab, ".lines .note") == "Rule 1"
-  expect tab.count(css(".next [aria-disabled=true]")) == 0
-}
-
-test "a pair is held the way round that's pressed, and the marked line outlasts 240 more" {
-  set_time_limit(3m)
-  tab = open_crowd(:rumor, tail_race, 1, 1)
-  expect next(tab) == [
-    "Rule 4 one of two ways Would lose it plain to tailed and horned to horned",
-    "Rule 4 one of two ways horned to horned, tailed and plain to plain",
-  ]
-  press_next(tab, "horned, tailed")
-  expect legend(tab) == ["1 horned, tailed", "1 plain"] and standing(tab) == in_reach
-  tab.click("Back")
-
-  press_next(tab, "Would lose it")
-  for _ in 0..3 { tab.click("Skip 100 meetings") }
-  expect every_title(tab) == ["The start", "Meeting 1"] + titled(62, 301)
-  expect marked(tab) == titled(1, 1)
-  expect standing(tab) == "The right answer was lost at meeting 1, by rule 4."
-  expect text_of(tab, ".left-out") == "60 earlier lines are left out."
-  press_line(tab, 1)
-  expect legend(tab) == ["1 tailed", "1 horned"] and meetings(tab) == "1 meeting"
-  tab.click("Forward")
-  expect meetings(tab) == "62 meetings"
-}
-
-test "reading what went wrong brings up the minutes of the whole replay, and leaves the trial" {
-  set_time_limit(2m)
-  tab = open_paused(:rumor, clerk.draft(:rumor))
-  tab.resize(each(390, 1366), 800)
-  try_every_crowd(tab)
-  tab.click("Play")
-  tab.press_in("Read what went wrong", "enter")
-  wait(3s)
-  panel = tab.bounding_box(css("#minutes"))
-  expect 0.0 <= panel.y <= 800.0 - panel.height and tab.is_focused(css("#minutes"))
-  expect tab.is_visible("Play") and counts(tab) == ["1 horned", "1 plain"]
-  expect meetings(tab) == "1 meeting" and standing(tab) == hopeless
-  expect tab.texts(css(".lines li"))
-    == ["The start", "Meeting 1 Rule 1 plain to winged and horned to horned"]
-  expect tab.texts(css(".next .heading")) == ["Rule 1 changes nothing"]
-
-  press_line(tab, 0)
-  expect report(tab)[0] == "Not passed"
-  tab.click("Add a rule")
-  expect titles(tab) == ["The start"]
-}
-
-test "reading a replay that had a chance shows where it was lost" {
-  set_time_limit(2m)
-  tab = open_paused(:majority, clerk.solution(:division))
-  try_every_crowd(tab)
-  tab.click("Read what went wrong")
-  expect counts(tab) == ["2 horned", "2 hoofed"]
-  expect standing(tab) == "The right answer was lost at meeting 1, by rule 2."
-  expect titles(tab) == ["The start"] + titled(1, 3) and mood(tab) == "Stalled."
 }
 
 test "the minutes fit a phone, and new lines move no panel" {

@@ -1,4 +1,3 @@
-import ./body { Pair, hoofed, horned, plain }
 import ./clerk
 import ./sample_rules { wag }
 
@@ -17,12 +16,6 @@ test "a long sitting forgets its oldest changes" {
   var sitting = Sitting(:odd, Turnout { horned: 1, others: 1 }, wag)
   for _ in 0..1000 { sitting.meet(Couple { first: 0, second: 1 }) }
   expect sitting.record.size == 240 and sitting.record[0].meeting == 761
-}
-
-test "a route is cast with the bodies that creatures have by then" {
-  route = [Pair { first: hoofed, second: horned }, Pair { first: plain, second: plain }]
-  expect Crowd([horned, horned, hoofed]).cast(clerk.solution(:division), route)
-    == [Couple { first: 2, second: 1 }, Couple { first: 1, second: 2 }]
 }
 
 test "a citation goes by the bodies that the couple arrived with" {

@@ -1,9 +1,6 @@
 import test_tabs { BrowserTab, css, open_blank_tab, open_tab, wait }
 import ./clerk
-import ./helpers {
-  choose, color_at, counts, legend, meetings, open_crowd, open_paused, right_answer, uses,
-}
-import ./rules { Role, Rule }
+import ./helpers { choose, color_at, counts, meetings, open_crowd, open_paused }
 
 with test_tabs
 
@@ -18,34 +15,6 @@ test "each motion brings its own crowd to the square" {
 fn paint_at(tab: BrowserTab, x: F64, y: F64) -> Text {
   scale = tab.bounding_box(css("#crowd")).width / 800.0
   color_at(tab, "#crowd", x * scale, y * scale)
-}
-
-test "the right answer follows who came, and not the limbs that are left" {
-  tab = open_paused(:seconder, [Rule(Role(sheds: [:horn]), Role(sheds: [:horn]))])
-  tab.click("Skip 100 meetings")
-  expect counts(tab) == ["3 horned", "6 plain"]
-  expect right_answer(tab) == "all wings"
-  tab.click("Fewer horned")
-  tab.click("Fewer horned")
-  expect right_answer(tab) == "no wings"
-  expect legend(tab) == ["7 plain"] and meetings(tab) == "98 meetings"
-}
-
-test "time can be paused, stepped, skipped and played" {
-  set_time_limit(2m)
-  tab = open_paused(:rumor, [Rule(Role(has: [:tail]), Role()), Rule {}])
-  wait(3s)
-  expect meetings(tab) == "0 meetings"
-  tab.click("One meeting")
-  tab.click("One meeting")
-  wait(6s)
-  expect meetings(tab) == "2 meetings"
-  tab.click("Skip 100 meetings")
-  expect meetings(tab) == "102 meetings"
-  expect uses(tab) == ["used 0 times", "used 102 times"]
-  tab.click("Play")
-  wait(3s)
-  expect meetings(tab) != "102 meetings"
 }
 
 test "changing a rule starts the same crowd over" {
@@ -74,14 +43,4 @@ test "the square starts paused for someone who prefers less motion" {
   tab.set_reduced_motion(true)
   tab.visit("/")
   expect tab.is_visible("Play")
-}
-
-test "at ten times the speed, two creatures meet many times in three seconds" {
-  set_time_limit(2m)
-
-  // A meeting takes from 0.8 to about 2 seconds, with the walk.
-  tab = open_crowd(:rumor, clerk.draft(:rumor), 1, 1, pace: 10)
-  tab.click("Play")
-  wait(3s)
-  expect meetings(tab).cut(' ').0.to_int() is some(14..=38)
 }
