@@ -1,9 +1,11 @@
 // What several tests share: ways to open the page, steps to take on it, and ways to read it back.
 import json
+import random
 import test_tabs { BrowserTab, becomes_true, css, open_tab, wait }
 import ./census { Census }
+import ./crowd { Couple }
 import ./judge { survey }
-import ./motions { Motion }
+import ./motions { Motion, Turnout }
 import ./papers { Papers, as_articles }
 import ./reach { Foresight }
 import ./rules { Rule }
@@ -21,6 +23,11 @@ pub fn finished(motion: Motion, rules: [Rule]) -> Trial {
 pub fn foresee(sitting: Sitting) -> Foresight {
   found = survey(sitting.rules, Census.of(sitting.crowd.at_start), sitting.answer(), 10_000)
   :found(found?.reach else panic("it's small"))
+}
+
+pub fn drawn_couple(edit rng: random.Rng, turnout: Turnout) -> Couple {
+  two = rng.sample(List.filled_by(turnout.size(), creature => Size(creature)), 2)
+  Couple { first: two[0], second: two[1] }
 }
 
 fn papers_with(motion: Motion, rules: [Rule]) -> Papers {

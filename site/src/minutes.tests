@@ -1,7 +1,7 @@
 import random
 import ./body { Body, Pair, hoofed, horned, plain }
 import ./clerk
-import ./helpers { foresee }
+import ./helpers { drawn_couple, foresee }
 import ./motions { Motion, Turnout }
 import ./sample_rules { lose_heart, tail_race, wag }
 import ./slow_model { Model, drawn_rules }
@@ -154,8 +154,7 @@ fn compare_with_diary(start: Sitting, seed: Int) -> (Bool, Bool) {
     } else {
       diary.couples.truncate(diary.held)
       for _ in 0..[1, 1, 2, 150][rng.below(4)] {
-        two = rng.sample(span(0, start.turnout.size() - 1), 2)
-        couple = Couple { first: two[0], second: two[1] }
+        couple = drawn_couple(edit rng, start.turnout)
         diary.couples.push(couple)
         minutes.hold(couple, foresight)
       }

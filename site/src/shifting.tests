@@ -5,7 +5,7 @@ import ./census { Census }
 import ./clerk
 import ./crowd { Couple }
 import ./futures { eventful_pairs }
-import ./helpers { foresee }
+import ./helpers { drawn_couple, foresee }
 import ./minutes { Line, Minutes }
 import ./motions { Kind, Motion, Shift, Turnout }
 import ./reach { Foresight }
@@ -31,23 +31,23 @@ fn after_meeting(rules: [Rule], bodies: [Body], pair: Pair) -> List<Body>? {
   (rest + [parted.first, parted.second]).sorted_by(body => body.number())
 }
 
-// A choice of lines, with a 1 for each that's kept and a 0 for each that's struck out. The better
-// of two keeps more, or else has the earlier 1.
-data Choice { kept: Int, marks: Text }
+// A choice of lines. Its digits have a 1 for each that's kept and a 0 for each that's struck out.
+// The better of two keeps more, or else has the earlier 1.
+data Choice { kept: Int, digits: Text }
 
 Choice is Ordered
 
 // Carries the best choice so far for each crowd that some choice leads to.
 fn best_choice(rules: [Rule], came: [Body], lines: [Pair]) -> Choice {
   var best = Map<List<Body>, Choice>()
-  best[came] = Choice { kept: 0, marks: "" }
+  best[came] = Choice { kept: 0, digits: "" }
   for pair in lines {
     var next = Map<List<Body>, Choice>()
     for bodies, choice in best {
-      struck = Choice { ..choice, marks: choice.marks + "0" }
+      struck = Choice { ..choice, digits: choice.digits + "0" }
       if next.get_or_insert(bodies, struck) < struck { next[bodies] = struck }
       after = after_meeting(rules, bodies, pair) else continue
-      kept = Choice { kept: choice.kept + 1, marks: choice.marks + "1" }
+      kept = Choice { kept: choice.kept + 1, digits: choice.digits + "1" }
       if next.get_or_insert(after, kept) < kept { next[after] = kept }
     }
 
@@ -58,13 +58,13 @@ fn best_choice(rules: [Rule], came: [Body], lines: [Pair]) -> Choice {
 }
 
 fn tale_of(rules: [Rule], came: [Body], pairs: [Pair]) -> Tale {
-  marks = best_choice(rules, came, pairs.filter(pair => outcome(rules, pair) != pair)).marks
+  digits = best_choice(rules, came, pairs.filter(pair => outcome(rules, pair) != pair)).digits
   var now = Moment { number: 0, bodies: came, uses: List.filled(rules.size, 0), is_line: true }
   var tale = Tale { pairs: [], moments: [now] }, lines = 0
   for pair in pairs {
     now.is_line = outcome(rules, pair) != pair
     if now.is_line { lines += 1 }
-    if now.is_line and marks[lines - 1] == '0' { continue }
+    if now.is_line and digits[lines - 1] == '0' { continue }
     now.bodies = after_meeting(rules, now.bodies, pair) else continue
     now.number += 1
     if first_match(rules, pair) is some(at) { now.uses[at] += 1 }
@@ -104,25 +104,24 @@ fn expect_to_match(minutes: Minutes, foresight: Foresight, tale: Tale) -> Bool {
   not recalled.is_empty()
 }
 
+// The creatures that have this body in every one of the lines.
+fn unchanged(lines: [Line], came: Body) -> List<Size> {
+  everyone = List.filled_by(lines[0].sitting.crowd.bodies.size, creature => Size(creature))
+  everyone.filter(creature => lines.all(line => line.sitting.crowd.bodies[creature] == came))
+}
+
 // Whether the two have the same lines, with the same creatures but for one that has just this body.
 fn differ_by_one(smaller: [Line], larger: [Line], came: Body) -> Bool {
-  for at in 0..larger[0].sitting.crowd.bodies.size {
-    is_the_one = larger.all(line => {
-      bodies = line.sitting.crowd.bodies
-      other = smaller.first_where(it => it.place == line.place)
-      bodies[at] == came
-        and (other is none or other?.sitting.crowd.bodies == bodies[..at] + bodies[at + 1..])
-    })
-
-    if is_the_one { return true }
-  }
-
-  false
+  unchanged(larger, came).any(extra => larger.all(line => {
+    bodies = line.sitting.crowd.bodies
+    other = smaller.first_where(it => it.place == line.place) else return true
+    other.sitting.crowd.bodies == bodies[..extra] + bodies[extra + 1..]
+  }))
 }
 
 // Whether one that came with this body never changes, and no line needs all who have it.
 fn has_bystander(lines: [Line], came: Body) -> Bool {
-  differ_by_one([], lines, came) and lines.all(line => {
+  not unchanged(lines, came).is_empty() and lines.all(line => {
     meeting = line.meeting else return true
     meeting.before.count(came)
       > Int(meeting.arrived.first == came) + Int(meeting.arrived.second == came)
@@ -139,57 +138,97 @@ fn can_spare_one(tale: Tale, body: Body) -> Bool {
   true
 }
 
+data Press { kind: Kind, shift: Shift }
+
+// The minutes as the square would keep them, and the bodies of each meeting for the model.
+data Visit { minutes: Minutes, foresight: Foresight, pairs: List<Pair> = [] }
+
+fn Visit.new(start: Sitting) -> Visit {
+  Visit { minutes: Minutes(start), foresight: foresee(start) }
+}
+
+fn Visit.listed(self) -> List<Line> { @minutes.listed(@foresight) }
+
+fn Visit.hold(edit self, couple: Couple) {
+  @pairs.push(@minutes.sitting.crowd.pair(couple.first, couple.second))
+  @minutes.hold(couple, @foresight)
+}
+
+fn Visit.go_back_to(edit self, number: Int) {
+  @minutes.go_back_to(number)
+  @pairs.truncate(number)
+}
+
+fn Visit.press(edit self, press: Press) {
+  _ = @minutes.shift_turnout(press.kind, press.shift)
+  @foresight = foresee(@minutes.sitting)
+  @minutes.recall_marked_line(@foresight)
+}
+
+// Holds some meetings, which are now and then too many to list, and sometimes goes back to a line.
+fn Visit.wander(edit self, edit rng: random.Rng) {
+  for _ in 0..[0, 1, 2, 5, 5, 300][rng.below(6)] {
+    @hold(drawn_couple(edit rng, @minutes.sitting.turnout))
+  }
+
+  if rng.below(4) != 0 { return }
+  listed = @listed()
+  @go_back_to(listed[rng.below(listed.size)].number())
+}
+
+// The model is too slow for more than four creatures.
+fn drawn_press(edit rng: random.Rng, turnout: Turnout) -> Press {
+  kind = Kind.all[rng.below(2)]
+  Press { kind, shift: if turnout.size() == 4 { :fewer } else { Shift.all[rng.below(2)] } }
+}
+
+// What a press can come to. The drawn visits have to show each of these.
 type Event = more | spared_one | stood_in | struck_out | recalled
 
-fn wander(start: Sitting, seed: Int, edit seen: Set<Event>) {
+// A newcomer changes nobody else and no count. Nor does the going of a bystander, but for meetings
+// that changed nobody and needed it.
+fn expect_others_unchanged(before: Visit, after: Visit, press: Press) -> Event {
+  (was, now) = (before.minutes.sitting, after.minutes.sitting)
+  came = if press.kind == :horned { horned } else { was.motion.others }
+  keeps_counts = now.meetings == was.meetings and now.rule_uses == was.rule_uses
+  so_far = before.listed().filter(line => line.number() <= was.meetings)
+  listed = after.listed()
+  if press.shift == :more {
+    expect keeps_counts and differ_by_one(so_far, listed, came)
+    return :more
+  }
+
+  // Only a story that's listed in full shows who has never changed.
+  if was.meetings <= 240 and has_bystander(so_far, came) {
+    expect listed.size == so_far.size and differ_by_one(listed, so_far, came)
+    expect keeps_counts == can_spare_one(tale_of(was.rules, was.crowd.at_start, before.pairs), came)
+    return :spared_one
+  }
+
+  if keeps_counts { :stood_in } else { :struck_out }
+}
+
+fn check_visit(start: Sitting, seed: Int, edit seen: Set<Event>) {
   (motion, rules) = (start.motion, start.rules)
-  var rng = random.new(seed), minutes = Minutes(start), foresight = foresee(start)
-  var pairs = List<Pair>()
+  var rng = random.new(seed), visit = Visit(start)
   for _ in 0..6 {
-    for _ in 0..[0, 1, 2, 5, 5, 300][rng.below(6)] {
-      two = rng.sample(List.filled_by(minutes.sitting.crowd.bodies.size, at => Size(at)), 2)
-      pairs.push(minutes.sitting.crowd.pair(two[0], two[1]))
-      minutes.hold(Couple { first: two[0], second: two[1] }, foresight)
-    }
+    visit.wander(edit rng)
+    before = copy visit
+    was = before.minutes.sitting.turnout
+    press = drawn_press(edit rng, was)
 
-    before = minutes.listed(foresight)
-    if rng.below(4) == 0 { minutes.go_back_to(before[rng.below(before.size)].number()) }
-    pairs.truncate(minutes.sitting.meetings)
-
-    was = copy minutes.sitting
-    kind = Kind.all[rng.below(2)]
-    shift = if was.turnout.size() == 4 { Shift.fewer } else { Shift.all[rng.below(2)] }
-    turnout = was.turnout.shifted(kind, shift) else {
-      minutes = Minutes(Sitting(motion, was.turnout, rules))
-      pairs.clear()
+    // Where the button would be disabled, the crowd starts over instead.
+    turnout = was.shifted(press.kind, press.shift) else {
+      visit = Visit(Sitting(motion, was, rules))
       continue
     }
 
-    _ = minutes.shift_turnout(kind, shift)
-    foresight = foresee(minutes.sitting)
-    minutes.recall_marked_line(foresight)
-    expect minutes.sitting.turnout == turnout
-    tale = tale_of(rules, motion.bodies(turnout), pairs)
-    if expect_to_match(minutes, foresight, tale) { seen.add(:recalled) }
-
-    // The ticket's own words, which need no model.
-    (came, after) =
-      (if kind == :horned { horned } else { motion.others }, minutes.listed(foresight))
-    is_kept =
-      minutes.sitting.meetings == was.meetings and minutes.sitting.rule_uses == was.rule_uses
-    so_far = before.filter(line => line.number() <= was.meetings)
-    if shift == :more {
-      expect is_kept and differ_by_one(so_far, after, came)
-      seen.add(:more)
-    } else if was.meetings <= 240 and has_bystander(so_far, came) {
-      expect after.size == so_far.size and differ_by_one(after, so_far, came)
-      expect is_kept == can_spare_one(tale_of(rules, was.crowd.at_start, pairs), came)
-      seen.add(:spared_one)
-    } else {
-      seen.add(if is_kept { :stood_in } else { :struck_out })
-    }
-
-    pairs = tale.pairs
+    visit.press(press)
+    tale = tale_of(rules, motion.bodies(turnout), before.pairs)
+    expect visit.minutes.sitting.turnout == turnout
+    if expect_to_match(visit.minutes, visit.foresight, tale) { seen.add(:recalled) }
+    seen.add(expect_others_unchanged(before, visit, press))
+    visit.pairs = tale.pairs
   }
 }
 
@@ -204,7 +243,7 @@ test "More and Fewer agree with a slow model, through meetings and goings back" 
       else => drawn_rules(seed)
     }
 
-    wander(Sitting(motion, Turnout { horned: 1, others: 2 }, rules), seed, edit seen)
+    check_visit(Sitting(motion, Turnout { horned: 1, others: 2 }, rules), seed, edit seen)
   }
 
   expect seen.size == Event.all.size
@@ -243,9 +282,9 @@ test "no other choice of lines keeps more than Fewer does, or as many and an ear
     turnout = Turnout { horned: 1 + rng.below(4), others: 2 + rng.below(7) }
     var minutes = Minutes(Sitting(motion, turnout, rules))
     for _ in 0..40 {
-      two = rng.sample(List.filled_by(turnout.size(), at => Size(at)), 2)
+      couple = drawn_couple(edit rng, turnout)
       if minutes.current().place == 9 { break }
-      minutes.hold(Couple { first: two[0], second: two[1] }, :tangled)
+      minutes.hold(couple, :tangled)
     }
 
     before = lines_of(minutes)
