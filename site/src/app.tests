@@ -1,6 +1,7 @@
 import test_tabs { css, open_tab, role, wait }
 import ./clerk
-import ./helpers { open_with, sentences }
+import ./helpers { legend, meetings, open_crowd, open_with, sentences }
+import ./minutes_helpers { titles }
 
 with test_tabs
 
@@ -26,6 +27,25 @@ test "the shortcuts work, but not behind the help" {
   tab.press("p")
   tab.press("t")
   expect sentences(tab).size == 1 and tab.is_visible("Play") and tab.is_visible("In session…")
+}
+
+test "keys hold a meeting, start over, undo, redo and open the help" {
+  set_time_limit(2m)
+  tab = open_crowd(:rumor, clerk.solution(:rumor), 1, 1)
+  tab.press("m")
+  wait(1s)
+  expect legend(tab) == ["1 horned, winged", "1 winged"] and meetings(tab) == "1 meeting"
+  tab.press("r")
+  expect legend(tab) == ["1 horned", "1 plain"] and meetings(tab) == "0 meetings"
+  expect titles(tab) == ["The start"] and tab.is_visible("Play")
+
+  tab.click("Add a rule")
+  tab.press("ctrl+z")
+  expect sentences(tab).size == 1
+  tab.press("ctrl+shift+z")
+  expect sentences(tab).size == 2 and not tab.is_visible(role(:dialog))
+  tab.press("?")
+  expect tab.is_visible(role(:dialog, "How to play"))
 }
 
 test "every tooltip is on something that the keyboard can reach" {

@@ -1,6 +1,6 @@
 import test_tabs { BrowserTab, becomes_true, css, open_tab, wait }
 import ./clerk
-import ./helpers { choose, counts, meetings, mood, open_paused, report, try_every_crowd }
+import ./helpers { choose, counts, legend, meetings, mood, open_paused, report, try_every_crowd }
 import ./minutes_helpers { hopeless, press_line, standing, titled, titles }
 import ./rules { Role, Rule }
 import ./sample_rules { spread }
@@ -245,4 +245,15 @@ test "reading a replay that had a chance shows where it was lost" {
   expect counts(tab) == ["2 horned", "2 hoofed"]
   expect standing(tab) == "The right answer was lost at meeting 1, by rule 2."
   expect titles(tab) == ["The start"] + titled(1, 3) and mood(tab) == "Stalled."
+}
+
+test "a seat with a tick plays its crowd from the start, and leaves the verdict" {
+  set_time_limit(2m)
+  tab = open_paused(:rumor, clerk.draft(:rumor))
+  try_every_crowd(tab)
+  tab.click("Read what went wrong")
+  tab.click("3 horned and 2 plain: always ends right")
+  expect legend(tab) == ["3 horned", "2 plain"] and meetings(tab) == "0 meetings"
+  expect titles(tab) == ["The start"] and report(tab)[0] == "Not passed"
+  expect tab.is_visible("Pause") and becomes_true(5s, () => meetings(tab) != "0 meetings")
 }

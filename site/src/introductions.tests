@@ -5,7 +5,7 @@ import ./clerk
 import ./helpers { legend, meetings, mood, open_crowd, open_paused, press_bodies, text_of, uses }
 import ./minutes_helpers { open_tie }
 import ./rules { Role, Rule }
-import ./sample_rules { fidget }
+import ./sample_rules { fidget, wag }
 
 with test_tabs
 
@@ -128,6 +128,38 @@ test "an introduction is dropped once nobody has one of its bodies" {
   expect legend(tab) == ["1 hoofed", "2 plain"]
   expect meetings(tab) == "1 meeting" and not tab.is_visible("Two are on their way…")
   expect uses(tab) == ["used 1 time", "used 0 times", "used 0 times"]
+}
+
+test "a second introduction of two alike is dropped if just one is left to come" {
+  set_time_limit(2m)
+  tab = open_crowd(:odd, clerk.solution(:odd), 3, 1, pace: 1)
+  press_bodies(tab, ["horned", "horned", "horned", "horned"])
+  expect meetings(tab) == "0 meetings"
+  wait(8s)
+  expect legend(tab) == ["1 tailed", "1 horned", "2 plain"] and meetings(tab) == "1 meeting"
+  expect pressed(tab) == "" and not tab.is_visible("Two are on their way…")
+}
+
+test "a second introduction of two alike is held if two others can stand in" {
+  set_time_limit(2m)
+  tab = open_crowd(:odd, clerk.solution(:odd), 4, 1, pace: 1)
+  press_bodies(tab, ["horned", "horned", "horned", "horned"])
+  expect meetings(tab) == "0 meetings"
+  wait(8s)
+  expect legend(tab) == ["2 tailed", "3 plain"] and meetings(tab) == "2 meetings"
+  expect uses(tab) == ["used 2 times", "used 0 times", "used 0 times"]
+}
+
+test "a dropped introduction doesn't come back when its bodies do" {
+  set_time_limit(2m)
+  tab = open_crowd(:seconder, wag, 1, 1, pace: 1)
+  press_bodies(tab, ["horned", "plain", "horned", "plain"])
+  expect meetings(tab) == "0 meetings"
+  wait(8s)
+  expect legend(tab) == ["1 horned, tailed", "1 plain"] and meetings(tab) == "1 meeting"
+  tab.click("One meeting")
+  wait(8s)
+  expect legend(tab) == ["1 horned", "1 plain"] and meetings(tab) == "2 meetings"
 }
 
 test "a pressed body type is let go once nobody has it" {

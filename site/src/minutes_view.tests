@@ -144,6 +144,19 @@ test "a meeting after going back lists the last 240 lines of the story as it the
   expect legend(tab).count(row => row.contains("tailed")) == oldest % 2
 }
 
+test "the one line that was left out comes back when the story is one line shorter" {
+  set_time_limit(3m)
+  tab = open_crowd(:seconder, wag, 1, 1)
+  for _ in 0..2 { tab.click("Skip 100 meetings") }
+  for _ in 0..41 { tab.click("One meeting") }
+  expect becomes_true(20s, () => meetings(tab) == "241 meetings")
+  expect text_of(tab, ".left-out") == "1 earlier line is left out."
+  for button in ["Back", "Back", "One meeting"] { tab.click(button) }
+  wait(1s)
+  expect meetings(tab) == "240 meetings" and text_of(tab, ".left-out") == ""
+  expect every_title(tab) == ["The start"] + titled(1, 240)
+}
+
 type Restart = button | count | rule | seat | motion | reload
 
 test "whatever starts the square over clears the minutes" {

@@ -6,7 +6,8 @@ import ./helpers {
   report, right_answer, text_of, try_every_crowd, uses,
 }
 import ./minutes_helpers {
-  every_title, in_reach, is_in_sight, marked, next, open_tie, press_line, standing, titled, titles,
+  every_title, in_reach, is_in_sight, marked, next, open_tie, press_line, stall_the_tie, standing,
+  titled, titles,
 }
 import ./sample_rules { lose_heart }
 
@@ -63,6 +64,30 @@ test "a newcomer reopens the debate, drops the dimmed lines, and stays through a
       == ["Rule 2 Would lose it horned to horned, winged and horned to horned, winged"]
   tab.click("Start over")
   expect legend(tab) == ["3 hoofed", "3 horned"] and titles(tab) == ["The start"]
+}
+
+test "Fewer at an earlier line drops the dimmed ones, renumbers the rest and judges them afresh" {
+  set_time_limit(2m)
+  tab = open_tie()
+  stall_the_tie(tab)
+  press_line(tab, 3)
+  tab.click("Fewer hoofed")
+  expect legend(tab) == ["1 horned, winged", "1 winged", "1 plain"]
+  expect meetings(tab) == "2 meetings"
+  expect uses(tab) == ["used 1 time", "used 1 time", "used 0 times"]
+  expect titles(tab) == ["The start"] + titled(1, 2) and marked(tab).is_empty()
+  expect tab.is_disabled("Forward")
+  expect right_answer(tab) == "all wings" and standing(tab) == in_reach
+}
+
+test "More at the start of a story drops all of its lines, and stays paused" {
+  set_time_limit(2m)
+  tab = open_tie()
+  stall_the_tie(tab)
+  press_line(tab, 0)
+  tab.click("More horned")
+  expect legend(tab) == ["2 hoofed", "3 horned"] and meetings(tab) == "0 meetings"
+  expect titles(tab) == ["The start"] and tab.is_visible("Play")
 }
 
 test "More keeps what went wrong and the trial, but starts a playing square over" {
@@ -208,4 +233,17 @@ test "meetings that changed nobody stop counting, with their rule's uses, once t
   expect legend(tab) == ["1 horned", "2 plain"] and meetings(tab) == "1 meeting"
   expect titles(tab) == ["The start", "Meeting 1"]
   expect uses(tab) == ["used 1 time", "used 0 times", "used 0 times"]
+}
+
+test "of two meetings that changed nobody, Fewer keeps the one whose bodies the crowd still has" {
+  set_time_limit(2m)
+  tab = open_crowd(:division, clerk.solution(:division), 1, 3)
+  introduce(tab, "hoofed", "hoofed")
+  introduce(tab, "horned", "hoofed")
+  introduce(tab, "hoofed", "hoofed")
+  expect meetings(tab) == "3 meetings"
+  tab.click("Fewer hoofed")
+  expect legend(tab) == ["1 hoofed", "2 plain"] and meetings(tab) == "2 meetings"
+  expect titles(tab) == ["The start", "Meeting 2"]
+  expect uses(tab) == ["used 1 time", "used 0 times", "used 1 time"]
 }
