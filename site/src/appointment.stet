@@ -1,6 +1,6 @@
 // A meeting that's still to come, with any bodies that the player asked for.
 import ./body { Body, Pair }
-import ./crowd { Couple, Crowd, anyone_with, recast }
+import ./crowd { Couple, Crowd }
 
 // One who was picked by its body type has to bring that body. Any other comes as it is.
 pub data Guest { creature: Size, body: Body? = none }
@@ -22,11 +22,7 @@ pub fn Guest.recast(self, crowd: Crowd) -> Guest? {
   claim (result is none) == (@body is some(body) and not crowd.bodies.has(body))
 
   body = @body else return self
-  if @fits(crowd) {
-    self
-  } else {
-    Guest { creature: try anyone_with(crowd.bodies, body), body }
-  }
+  if @fits(crowd) { self } else { Guest { creature: try crowd.one_with(body), body } }
 }
 
 // The same for both of a couple. There's none if the crowd no longer has the bodies.
@@ -46,7 +42,7 @@ pub fn Appointment.recast(self, crowd: Crowd) -> Appointment? {
 
   present = crowd.pair(@couple.first, @couple.second)
   asked = Pair { first: @first_body else present.first, second: @second_body else present.second }
-  Appointment { ..self, couple: try recast(crowd.bodies, asked, @couple.first, @couple.second) }
+  Appointment { ..self, couple: try crowd.couple_for(asked, @couple.first, @couple.second) }
 }
 
 // They ask for the same bodies, and nobody stands in for one who was picked as itself.

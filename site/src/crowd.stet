@@ -51,13 +51,32 @@ pub fn Crowd.meet(edit self, rules: [Rule], first: Size, second: Size) {
   }
 }
 
+pub type End = front | back
+
+// The creature with this body that's nearest to one end of the crowd.
+pub fn Crowd.one_with(self, body: Body, but: Size? = none, from: End = :front) -> Size? {
+  claim if result is some(creature) { @bodies[creature] == body and but != creature }
+  claim if result is none {
+    every creature in 0..@bodies.size { @bodies[creature] != body or but == creature }
+  }
+
+  var found: Size? = none
+  for creature, its_body in @bodies {
+    if its_body != body or but == creature { continue }
+    if from == :front { return creature }
+    found = creature
+  }
+
+  found
+}
+
 // Picks creatures to act out these meetings of bodies, one after another.
 pub fn Crowd.cast(self, rules: [Rule], route: [Pair]) -> List<Couple> {
   var rehearsal = copy self, couples = List<Couple>()
   for pair in route {
-    first = rehearsal.bodies.find(pair.first) else panic("the route is for another crowd")
-    second = rehearsal.bodies.find_last_where(body => body == pair.second)
-      else panic("the route is for another crowd")
+    first = rehearsal.one_with(pair.first) else panic("the route is for another crowd")
+    second =
+      rehearsal.one_with(pair.second, from: :back) else panic("the route is for another crowd")
     rehearsal.meet(rules, first, second)
     couples.push(Couple { first, second })
   }
@@ -65,46 +84,39 @@ pub fn Crowd.cast(self, rules: [Rule], route: [Pair]) -> List<Couple> {
   couples
 }
 
-// Each of the usual two keeps its part if it's there with the right body. Otherwise another stands
-// in.
-pub fn recast(bodies: [Body], pair: Pair, usual_first: Size?, usual_second: Size?) -> Couple? {
+// Two who can bring these bodies to a meeting. Each of the usual two keeps its part if it's there
+// with the right body. Otherwise another stands in.
+pub fn Crowd.couple_for(self, pair: Pair, usual_first: Size?, usual_second: Size?) -> Couple? {
   proved require usual_first is none or usual_first != usual_second
   claim if result is some(couple) {
-    bodies[couple.first] == pair.first and bodies[couple.second] == pair.second
+    @bodies[couple.first] == pair.first and @bodies[couple.second] == pair.second
   }
 
-  claim if result is some(couple) and usual_first is some(usual) and bodies[usual] == pair.first {
+  claim if result is some(couple) and usual_first is some(usual) and @bodies[usual] == pair.first {
     couple.first == usual
   }
 
-  claim if result is some(couple) and usual_second is some(usual) and bodies[usual] == pair.second {
+  claim if result is some(couple)
+      and usual_second is some(usual)
+      and @bodies[usual] == pair.second {
     couple.second == usual
   }
 
   // A meeting is given up only when no two creatures could hold it.
   claim if result is none {
-    every first in 0..bodies.size {
-      every second in 0..bodies.size {
-        first == second or bodies[first] != pair.first or bodies[second] != pair.second
+    every first in 0..@bodies.size {
+      every second in 0..@bodies.size {
+        first == second or @bodies[first] != pair.first or @bodies[second] != pair.second
       }
     }
   }
 
-  kept_second = if_it_has(bodies, pair.second, usual_second)
-  first = if_it_has(bodies, pair.first, usual_first)
-    else try anyone_with(bodies, pair.first, but: kept_second)
-  second = kept_second else try anyone_with(bodies, pair.second, but: first)
+  kept_second = @if_it_has(pair.second, usual_second)
+  first = @if_it_has(pair.first, usual_first) else try @one_with(pair.first, but: kept_second)
+  second = kept_second else try @one_with(pair.second, but: first)
   Couple { first, second }
 }
 
-fn if_it_has(bodies: [Body], body: Body, creature: Size?) -> Size? {
-  if bodies[try creature] == body { creature } else { none }
-}
-
-pub fn anyone_with(bodies: [Body], body: Body, but: Size? = none) -> Size? {
-  for creature, its_body in bodies {
-    if its_body == body and but != creature { return creature }
-  }
-
-  none
+fn Crowd.if_it_has(self, body: Body, creature: Size?) -> Size? {
+  if @bodies[try creature] == body { creature } else { none }
 }

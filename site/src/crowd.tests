@@ -20,11 +20,17 @@ test "wings are counted whatever other limbs they come with" (bodies: List<Body>
   expect Census.of(bodies).winged() == bodies.count(body => body.wing)
 }
 
+test "a body is looked for from either end, passing over one who's spoken for" {
+  crowd = Crowd([plain, horned, horned, horned, plain])
+  expect crowd.one_with(horned) == 1 and crowd.one_with(horned, but: 1) == 2
+  expect crowd.one_with(horned, from: :back) == 3 and crowd.one_with(hoofed) is none
+}
+
 test "nobody stands in to meet itself" {
   twins = Pair { first: horned, second: horned }
-  expect recast([plain, horned, hoofed], twins, none, 1) is none
-  expect recast([plain, horned, hoofed], twins, 1, 2) is none
-  expect recast([horned, horned], twins, none, 0) == Couple { first: 1, second: 0 }
+  expect Crowd([plain, horned, hoofed]).couple_for(twins, none, 1) is none
+  expect Crowd([plain, horned, hoofed]).couple_for(twins, 1, 2) is none
+  expect Crowd([horned, horned]).couple_for(twins, none, 0) == Couple { first: 1, second: 0 }
 }
 
 test "a route is cast with the bodies that creatures have by then" {

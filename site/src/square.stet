@@ -114,10 +114,8 @@ pub fn go_back_to(number: Int) {
 
 pub fn pick(creature: Size?) { invite(creature.map(it => Guest { creature: it })) }
 
-// Creatures with the same body are all alike, so any that isn't picked already will do.
 pub fn pick_one_with(body: Body) {
-  (bodies, taken) = (@sitting.crowd.bodies, @picked?.creature)
-  found = @plaza.everyone().first_where(creature => bodies[creature] == body and taken != creature)
+  found = @sitting.crowd.one_with(body, but: @picked?.creature)
   invite(found.map(creature => Guest { creature, body }))
 }
 

@@ -1,7 +1,7 @@
 // A crowd's meetings, noted briefly enough that none need be left out, and how a crowd with one
 // more or one fewer would hold them.
 import ./body { Pair }
-import ./crowd { Couple, Crowd, recast }
+import ./crowd { Couple, Crowd }
 import ./motions { Kind, Shift, Turnout }
 import ./rules { Rule, outcome }
 import ./salvage { lines_to_keep, step_limit }
@@ -84,7 +84,7 @@ fn held_again(
     }
 
     (first, second) = (move.new_place(note.couple.first), move.new_place(note.couple.second))
-    couple = recast(crowd.bodies, note.arrived, first, second) else continue
+    couple = crowd.couple_for(note.arrived, first, second) else continue
     if note.is_line { crowd.meet(rules, couple.first, couple.second) }
     kept.push(Note { ..note, couple })
   }
