@@ -1,5 +1,5 @@
-// Where the creatures walk, and who meets whom. It knows nothing of their bodies, so it can't favor
-// any. Positions are in a disc whose radius is 1.
+// Where the creatures walk, and who meets whom. An appointment may ask for bodies, but the plaza
+// never looks at them, so its lots can't favor any. Positions are in a disc whose radius is 1.
 import math { tau }
 import random
 import ./appointment { Appointment }
@@ -19,7 +19,7 @@ pub data Walker { at: Point, goal: Point, faces_left: Bool = false }
 // Two creatures on their way to each other. Once they've met, `progress` runs from 0 to 1.
 pub data Encounter { appointment: Appointment, progress: F64? = none }
 
-pub fn Encounter.couple(self) -> Couple { @appointment.couple }
+pub fn Encounter.couple(self) -> Couple { @appointment.couple() }
 
 pub type Plaza {
   pub readonly walkers: List<Walker>,
@@ -54,7 +54,7 @@ pub fn Plaza.new(size: Size, agenda: [Couple], seed: Int) -> Plaza {
 
   Plaza {
     walkers,
-    agenda: agenda.map(couple => Appointment { couple }),
+    agenda: agenda.map(couple => Appointment(couple)),
     lots: random.new(seed),
     whims: random.new(~seed),
   }
@@ -150,7 +150,7 @@ pub fn Plaza.everyone(self) -> List<Size> {
 // and a crowd may need just those to settle.
 fn Plaza.draw_lots(edit self) -> Appointment {
   chosen = @lots.sample(@everyone(), 2)
-  Appointment { couple: Couple { first: chosen[0], second: chosen[1] } }
+  Appointment(Couple { first: chosen[0], second: chosen[1] })
 }
 
 fn Plaza.is_free(self, creature: Size) -> Bool { @encounter_of(creature) is none }
@@ -161,7 +161,7 @@ fn Plaza.begin_next(edit self) {
 }
 
 fn Plaza.try_to_begin(edit self, appointment: Appointment) -> Bool {
-  couple = appointment.couple
+  couple = appointment.couple()
   if not @is_free(couple.first) or not @is_free(couple.second) { return false }
   (first, second) = (@walkers[couple.first].at, @walkers[couple.second].at)
   spot = @clear_spot(first.toward(second, first.distance_to(second) / 2.0))

@@ -1,7 +1,7 @@
 fn run(edit plaza: Plaza, seconds: Int, is_mingling: Bool) -> List<Couple> {
   var met = List<Couple>()
   for _ in 0..seconds * 20 {
-    met.append(plaza.advance(0.05, is_mingling).map(it => it.couple))
+    met.append(plaza.advance(0.05, is_mingling).map(it => it.couple()))
     busy = plaza.encounters.flat_map(it => [it.couple().first, it.couple().second])
     expect Set.of(busy).size == busy.size
     expect plaza.walkers.all(it => it.at.x.hypot(it.at.y) < 1.1)
@@ -36,7 +36,7 @@ test "during a pause, only the meetings that were asked for take place" {
   expect run(edit plaza, 10, false).is_empty()
 
   asked = [Couple { first: 0, second: 5 }, Couple { first: 5, second: 2 }]
-  for couple in asked { plaza.introduce(Appointment { couple }) }
+  for couple in asked { plaza.introduce(Appointment(couple)) }
   expect run(edit plaza, 10, false) == asked
 }
 
@@ -56,7 +56,7 @@ test "each creature keeps to the agenda through a pause, a step and a skip" (
   plaza.postpone()
   plaza.request_next()
   met.append(run(edit plaza, 1, false))
-  met.append(plaza.skip(20).map(it => it.couple))
+  met.append(plaza.skip(20).map(it => it.couple()))
   for creature in 0..6 {
     planned = agenda.filter(it => it.first == creature or it.second == creature)
     expect met.filter(it => it.first == creature or it.second == creature)[..planned.size]

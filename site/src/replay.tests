@@ -34,7 +34,7 @@ fn staged(take plaza: Plaza, agenda: [Couple], seed: Int) -> List<Couple> {
 
     match Control.all[rng.below(Control.all.size)] {
       :watch => for _ in 0..rng.below(60) {
-        held.append(plaza.advance(0.04, is_mingling).map(it => it.couple))
+        held.append(plaza.advance(0.04, is_mingling).map(it => it.couple()))
       }
       :pause_or_play => {
         is_mingling = not is_mingling
@@ -45,7 +45,7 @@ fn staged(take plaza: Plaza, agenda: [Couple], seed: Int) -> List<Couple> {
         is_mingling = false
         plaza.request_next()
       }
-      :skip => held.append(plaza.skip(1 + rng.below(2)).map(it => it.couple))
+      :skip => held.append(plaza.skip(1 + rng.below(2)).map(it => it.couple()))
     }
   }
 
@@ -121,7 +121,7 @@ test "a crowd that's judged to end right does so, even if one creature must have
   var sitting = Sitting(:rumor, Turnout { horned: 1, others: 4 }, rules), plaza = Plaza(5, [], 1)
   expect judge(rules, sitting.crowd.census(), :aye, limit) == :sound
   while sitting.meetings < 30_000 and sitting.crowd.bodies.any(body => not body.wing) {
-    for met in plaza.advance(0.04, true) { sitting.meet(met.couple) }
+    for met in plaza.advance(0.04, true) { sitting.meet(met.couple()) }
   }
 
   expect sitting.crowd.census().winged() == 5
@@ -136,7 +136,7 @@ test "who meets whom is the same as in a skip, however the crowd walks and waits
 ) {
   set_time_limit(2m)
   var skipping = Plaza(size, [], seed)
-  drawn = skipping.skip(30).map(it => it.couple)
+  drawn = skipping.skip(30).map(it => it.couple())
   held = staged(Plaza(size, [], seed), drawn, seed)
   for creature in 0..size {
     planned = parts_of(creature, drawn)

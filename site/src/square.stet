@@ -1,7 +1,6 @@
 // The crowd that's in the square now, and the passing of its time.
 import ./appointment { Appointment, Guest }
 import ./body { Body, Pair }
-import ./crowd { Couple }
 import ./minutes { Minutes }
 import ./motions { Kind, Shift, Turnout }
 import ./outlook
@@ -128,8 +127,7 @@ fn invite(guest: Guest?) {
 
   @picked = none
   if guest is some(second) and second.creature != first.creature {
-    couple = Couple { first: first.creature, second: second.creature }
-    @plaza.introduce(Appointment { couple, first_body: first.body, second_body: second.body })
+    @plaza.introduce(Appointment { first, second })
   }
 }
 
@@ -139,7 +137,7 @@ pub fn arrange(pair: Pair) {
   if @is_expecting { return }
   @picked = none
   couple = @sitting.crowd.cast(@sitting.rules, [pair])[0]
-  @plaza.introduce(Appointment { couple, first_body: pair.first, second_body: pair.second })
+  @plaza.introduce(Appointment(couple, bodies: pair))
 }
 
 pub fn advance(seconds: F64) {
@@ -156,11 +154,11 @@ fn hold(meetings: [Appointment]) {
     if not appointment.fits(@sitting.crowd) { panic("those aren't the bodies that were pressed") }
     if @minutes.has_later_lines() { @takes += 1 }
     foresight = outlook.foresight
-    @minutes.hold(appointment.couple, foresight)
+    @minutes.hold(appointment.couple(), foresight)
 
     // What was asked for by body type follows the body, and not the creature who had it.
     crowd = @sitting.crowd
-    @plaza.revise(waiting => waiting.recast(crowd))
-    if @picked is some(guest) { @picked = guest.recast(crowd) }
+    @plaza.revise(waiting => waiting.with_stand_ins(crowd))
+    if @picked is some(guest) { @picked = guest.or_stand_in(crowd) }
   }
 }
