@@ -1,6 +1,7 @@
 // A sitting, with the meetings that changed someone in it, to any of which it can go back.
 import ./census { Census }
 import ./crowd { Couple }
+import ./line { Line, are_in_order, is_missing, is_same_case, is_true }
 import ./meeting { Meeting }
 import ./motions { Kind, Shift }
 import ./reach { Foresight }
@@ -10,31 +11,10 @@ import ./story { Move, Note, retold, who_moves }
 
 pub const recent_lines = 240
 
-pub data Line {
-  // The start is line 0, and has no meeting. Lines that are left out still count.
-  place: Size,
-  meeting: Meeting?,
-  // The whole sitting as it was just afterward.
-  sitting: Sitting,
-}
+fn stays(line: Line, last_old_ordinal: Int, foresight: Foresight) -> Bool {
+  claim result == (line.is_start() or line.ordinal() > last_old_ordinal or line.has_mark(foresight))
 
-// The meeting's number, as the square counts it.
-pub fn Line.number(self) -> Int { @sitting.meetings }
-
-spec fn Line.has_mark(self, foresight: Foresight) -> Bool {
-  @meeting is some(meeting) and foresight.is_lost_by(meeting)
-}
-
-pub fn Line.is_marked(self, foresight: Foresight) -> Bool {
-  claim result == @has_mark(foresight)
-
-  @meeting is some(meeting) and foresight.marks(meeting)
-}
-
-fn Line.stays(self, last_old_place: Int, foresight: Foresight) -> Bool {
-  claim result == (@place == 0 or @place > last_old_place or @has_mark(foresight))
-
-  @place == 0 or @place > last_old_place or @is_marked(foresight)
+  line.is_start() or line.ordinal() > last_old_ordinal or line.is_marked(foresight)
 }
 
 // Where the crowd stands with the right answer.
@@ -43,8 +23,8 @@ pub type Standing = pending | in_reach | lost(Line) | hopeless | tangled
 pub type Minutes {
   pub readonly sitting: Sitting,
   lines: List<Line>,
-  // The lines up to this place are no longer recent.
-  last_old_place: Int = 0,
+  // The lines up to this ordinal are no longer recent.
+  last_old_ordinal: Int = 0,
   // Every meeting from the first, including those whose lines are left out or were gone back on.
   story: List<Note> = [],
 }
@@ -53,32 +33,15 @@ pub type Minutes {
   claim every line in @lines { is_true(line) }
   claim are_in_order(@lines)
 
-spec fn are_in_order(lines: [Line]) -> Bool {
-  every later in 0..lines.size {
-    every earlier in 0..later { lines[earlier].number() < lines[later].number() }
-  }
-}
-
-spec fn is_same_case(one: Sitting, other: Sitting) -> Bool {
-  one.motion == other.motion and one.turnout == other.turnout and one.rules == other.rules
-}
-
-spec fn is_true(line: Line) -> Bool {
-  match line.meeting {
-    some(meeting) => meeting.after == line.sitting.crowd.census()
-    none => line.sitting.crowd.bodies == line.sitting.crowd.at_start
-  }
-}
-
 spec fn is_in_reach(sitting: Sitting, census: Census) -> Bool {
   can_settle(sitting.rules, census, sitting.motion.answer(sitting.turnout))
 }
 
 pub fn Minutes.new(sitting: Sitting) -> Minutes {
   require sitting.crowd.bodies == sitting.crowd.at_start and sitting.meetings == 0
-  claim result.sitting == sitting and result.lines == [Line { place: 0, meeting: none, sitting }]
+  claim result.sitting == sitting and result.lines == [Line { meeting: none, sitting }]
 
-  Minutes { sitting, lines: [Line { place: 0, meeting: none, sitting }] }
+  Minutes { sitting, lines: [Line { meeting: none, sitting }] }
 }
 
 // The line that the crowd's bodies are from. Any after it were gone back on.
@@ -86,13 +49,13 @@ pub fn Minutes.current(self) -> Line {
   @lines.last_where(line => line.number() <= @sitting.meetings) else panic("the start always stays")
 }
 
-pub fn Minutes.has_later_lines(self) -> Bool { @lines.last()?.place != @current().place }
+pub fn Minutes.has_later_lines(self) -> Bool { @lines.last()?.ordinal() != @current().ordinal() }
 
 pub fn Minutes.listed(self, foresight: Foresight) -> List<Line> {
   require foresight.is_for(@sitting.rules, @sitting.answer())
   claim every line in result { @lines.has(line) }
   claim every line in @lines {
-    if line.place == 0 or line.has_mark(foresight) { result.has(line) }
+    if line.is_start() or line.has_mark(foresight) { result.has(line) }
   }
 
   // A line is marked exactly when the right answer was in reach before that meeting and not after.
@@ -117,7 +80,7 @@ pub fn Minutes.listed(self, foresight: Foresight) -> List<Line> {
     settling.can_settle_now(@sitting.rules, line.sitting.crowd.census(), @sitting.answer())
   }
 
-  @lines.filter(line => line.stays(@last_old_place, foresight))
+  @lines.filter(line => stays(line, @last_old_ordinal, foresight))
 }
 
 pub fn Minutes.standing(self, foresight: Foresight) -> Standing {
@@ -150,7 +113,7 @@ pub fn Minutes.go_back_to(edit self, number: Int) {
   }
 
   claim @sitting.answer() == old @sitting.answer() and @sitting.rules == old @sitting.rules
-  claim @lines == old @lines and @last_old_place == old @last_old_place
+  claim @lines == old @lines and @last_old_ordinal == old @last_old_ordinal
 
   line = @lines.first_where(it => it.number() == number) else panic("no such line is kept")
   @sitting = line.sitting
@@ -181,52 +144,48 @@ pub fn Minutes.hold(edit self, couple: Couple, foresight: Foresight) {
   // Of the rest, the start and the marked line stay, as does any that may yet be marked.
   claim every line in old @lines {
     if line.number() <= was.meetings
-        and (line.place == 0 or line.has_mark(foresight) or foresight is :pending) {
+        and (line.is_start() or line.has_mark(foresight) or foresight is :pending) {
       @lines.has(line)
     }
   }
 
   crowd = @sitting.crowd
   meeting = Meeting(@sitting.rules, crowd.census(), crowd.pair(couple.first, couple.second))
-  place = @current().place + Int(meeting.changes_someone())
-  last_old_place = max(0, place - recent_lines)
-  @strike_out_later_lines(last_old_place)
+  ordinal = @sitting.changes + Int(meeting.changes_someone())
+  last_old_ordinal = max(0, ordinal - recent_lines)
+  @strike_out_later_lines(last_old_ordinal)
 
   @sitting.meet(couple)
   @story.push(Note { arrived: meeting.arrived, couple, is_line: meeting.changes_someone() })
   if not meeting.changes_someone() { return }
-  @lines.push(Line { place, meeting, sitting: @sitting })
+  @lines.push(Line { meeting, sitting: @sitting })
   spec newest = @lines[@lines.size - 1]
 
   // Until the futures are known, any old line may turn out to be the marked one.
-  if foresight is not :pending { let_go(edit @lines, last_old_place, foresight) }
+  if foresight is not :pending { let_go(edit @lines, last_old_ordinal, foresight) }
   prove @lines.has(newest)
 }
 
 // In the shorter story, some lines that were left out may be recent again.
-fn Minutes.strike_out_later_lines(edit self, last_old_place: Int) {
-  claim @sitting == old @sitting and @last_old_place == last_old_place
+fn Minutes.strike_out_later_lines(edit self, last_old_ordinal: Int) {
+  claim @sitting == old @sitting and @last_old_ordinal == last_old_ordinal
   claim every line in old @lines { line.number() > @sitting.meetings or @lines.has(line) }
   claim every line in @lines {
     line.number() <= @sitting.meetings
       and ((old @lines).has(line) or (old @has_later_lines() and is_missing(line, old @lines)))
   }
 
-  has_gap = @has_later_lines() and last_old_place < @last_old_place
+  has_gap = @has_later_lines() and last_old_ordinal < @last_old_ordinal
   held = @sitting.meetings
   @lines.retain(line => line.number() <= held)
   @story.truncate(held)
-  @last_old_place = last_old_place
+  @last_old_ordinal = last_old_ordinal
   if not has_gap { return }
 
   start = Sitting(@sitting.motion, @sitting.turnout, @sitting.rules)
-  for line in take written_up(start, @story, last_old_place, :pending).lines {
+  for line in take written_up(start, @story, last_old_ordinal, :pending).lines {
     put_back(edit @lines, line)
   }
-}
-
-spec fn is_missing(line: Line, lines: [Line]) -> Bool {
-  every other in lines { other.number() != line.number() }
 }
 
 fn put_back(edit lines: List<Line>, take line: Line) {
@@ -255,8 +214,8 @@ pub fn Minutes.shift_turnout(edit self, kind: Kind, shift: Shift) -> Move {
   so_far = @story[..@sitting.meetings]
   move = who_moves(so_far, rules, @sitting.turnout, kind, shift)
   story = retold(so_far, rules, start.crowd, move)
-  last_old_place = max(0, story.count(note => note.is_line) - recent_lines)
-  self = written_up(start, story, last_old_place, :pending)
+  last_old_ordinal = max(0, story.count(note => note.is_line) - recent_lines)
+  self = written_up(start, story, last_old_ordinal, :pending)
   move
 }
 
@@ -275,14 +234,19 @@ pub fn Minutes.recall_marked_line(edit self, foresight: Foresight) {
   }
 
   between = @story[start.number()..oldest.number() - 1]
-  left_out = written_up(start.sitting, between, oldest.place, foresight)
+  left_out = written_up(start.sitting, between, oldest.ordinal(), foresight)
   marked = left_out.lines.first_where(line => line.is_marked(foresight))
     else panic("some meeting lost the answer")
   @lines.insert(1, marked)
 }
 
 // The minutes of a whole story, with only the lines that stay.
-fn written_up(start: Sitting, story: [Note], last_old_place: Int, foresight: Foresight) -> Minutes {
+fn written_up(
+  start: Sitting,
+  story: [Note],
+  last_old_ordinal: Int,
+  foresight: Foresight,
+) -> Minutes {
   require start.crowd.bodies == start.crowd.at_start
   claim is_same_case(result.sitting, start)
   claim result.sitting.meetings == start.meetings + story.size
@@ -291,7 +255,7 @@ fn written_up(start: Sitting, story: [Note], last_old_place: Int, foresight: For
       and (line.meeting is none or line.number() > start.meetings)
   }
 
-  var line = Line { place: 0, meeting: none, sitting: start }
+  var line = Line { meeting: none, sitting: start }
   var lines: List<Line> = [line]
   for note in story {
     couple = note.couple
@@ -303,24 +267,23 @@ fn written_up(start: Sitting, story: [Note], last_old_place: Int, foresight: For
     crowd = line.sitting.crowd
     line.meeting = Meeting(start.rules, crowd.census(), crowd.pair(couple.first, couple.second))
     line.sitting.meet(couple)
-    line.place += 1
-    if line.stays(last_old_place, foresight) { lines.push(line) }
+    if stays(line, last_old_ordinal, foresight) { lines.push(line) }
   }
 
-  Minutes { sitting: line.sitting, lines, last_old_place, story }
+  Minutes { sitting: line.sitting, lines, last_old_ordinal, story }
 }
 
-fn let_go(edit lines: List<Line>, last_old_place: Int, foresight: Foresight) {
+fn let_go(edit lines: List<Line>, last_old_ordinal: Int, foresight: Foresight) {
   proved require are_in_order(lines)
   claim are_in_order(lines)
   claim every line in lines { (old lines).has(line) }
   claim every line in old lines {
-    if line.place == 0 or line.place > last_old_place or line.has_mark(foresight) {
+    if line.is_start() or line.ordinal() > last_old_ordinal or line.has_mark(foresight) {
       lines.has(line)
     }
   }
 
-  lines.retain(line => line.stays(last_old_place, foresight))
+  lines.retain(line => stays(line, last_old_ordinal, foresight))
 }
 
 // The sitting after this meeting, for a claim to name.

@@ -172,7 +172,7 @@ fn compare_with_diary(start: Sitting, seed: Int) -> (Bool, Bool) {
     expect listed.map(line => line.number())
       == [0] + marked.filter(at => not recent.has(at)) + recent
     expect listed.all(line => line.sitting == sittings[line.number()])
-    expect listed.all(line => line.place == changed.count(at => at <= line.number()))
+    expect listed.all(line => line.ordinal() == changed.count(at => at <= line.number()))
     expect listed.filter(line => line.is_marked(foresight)).map(line => line.number()) == marked
     expect match minutes.standing(foresight) {
       :pending => turn < known_from

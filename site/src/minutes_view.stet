@@ -1,17 +1,18 @@
 // The minutes: what has happened to the crowd in the square, line by line.
 import icons { Icon }
 import widgets/list_keys
+import ./line { Line }
 import ./meeting { Meeting, is_left_to_chance, next_meetings }
 import ./meeting_view { MeetingRow }
-import ./minutes { Line }
+import ./minutes
 import ./outlook
 import ./square
 
 live lines = square.minutes.listed(outlook.foresight)
-live current_place = square.minutes.current().place
-live previous_line = @lines.last_where(line => line.place < @current_place)
-live next_line = @lines.first_where(line => line.place > @current_place)
-live left_out = @lines[@lines.size - 1].place + 1 - @lines.size
+live current_ordinal = square.minutes.current().ordinal()
+live previous_line = @lines.last_where(line => line.ordinal() < @current_ordinal)
+live next_line = @lines.first_where(line => line.ordinal() > @current_ordinal)
+live left_out = @lines[@lines.size - 1].ordinal() + 1 - @lines.size
 
 pub view MinutesPanel() {
   <section class="panel" id="minutes" aria-label="The minutes" tabindex="-1">
@@ -26,18 +27,18 @@ pub view MinutesPanel() {
       follow={square.takes}
       on.keydown={
         if event.target_is_self {
-          move_focus(event, @lines.find_where(line => line.place == @current_place))
+          move_focus(event, @lines.find_where(line => line.ordinal() == @current_ordinal))
         }
       }
     >
       // Drawing all of the lines would slow the square down.
       for at, line in @lines key line.number() row_height 64 {
         <li
-          class.later={line.place > @current_place}
-          class.after-gap={at > 0 and line.place > @lines[at - 1].place + 1}
+          class.later={line.ordinal() > @current_ordinal}
+          class.after-gap={at > 0 and line.ordinal() > @lines[at - 1].ordinal() + 1}
           on.keydown={move_focus(event, at)}
         >
-          <LineRow line={line} is_current={line.place == @current_place}/>
+          <LineRow line={line} is_current={line.ordinal() == @current_ordinal}/>
         </li>
       }
     </ol>

@@ -6,7 +6,8 @@ import ./clerk
 import ./crowd { Couple }
 import ./futures { eventful_pairs }
 import ./helpers { drawn_couple, foresee }
-import ./minutes { Line, Minutes }
+import ./line { Line }
+import ./minutes { Minutes }
 import ./motions { Kind, Motion, Shift, Turnout }
 import ./reach { Foresight }
 import ./rules { Rule, first_match, outcome }
@@ -114,7 +115,7 @@ fn unchanged(lines: [Line], came: Body) -> List<Size> {
 fn differ_by_one(smaller: [Line], larger: [Line], came: Body) -> Bool {
   unchanged(larger, came).any(extra => larger.all(line => {
     bodies = line.sitting.crowd.bodies
-    other = smaller.first_where(it => it.place == line.place) else return true
+    other = smaller.first_where(it => it.ordinal() == line.ordinal()) else return true
     other.sitting.crowd.bodies == bodies[..extra] + bodies[extra + 1..]
   }))
 }
@@ -283,7 +284,7 @@ test "no other choice of lines keeps more than Fewer does, or as many and an ear
     var minutes = Minutes(Sitting(motion, turnout, rules))
     for _ in 0..40 {
       couple = drawn_couple(edit rng, turnout)
-      if minutes.current().place == 9 { break }
+      if minutes.current().ordinal() == 9 { break }
       minutes.hold(couple, :tangled)
     }
 

@@ -20,6 +20,8 @@ pub type Sitting {
   // The body that each creature brought to its latest meeting.
   pub readonly previous: List<Body>,
   pub readonly meetings: Int = 0,
+  // How many of those changed someone.
+  pub readonly changes: Int = 0,
   // How many meetings each rule has governed.
   pub readonly rule_uses: List<Int>,
   pub readonly record: List<Entry>,
@@ -91,6 +93,7 @@ pub fn Sitting.meet(edit self, couple: Couple) {
   @previous[couple.first] = before.first
   @previous[couple.second] = before.second
   if @crowd.pair(couple.first, couple.second) == before { return }
+  @changes += 1
   @record.push(Entry { meeting: @meetings, census: @crowd.census() })
   if @record.size > longest_record { _ = @record.remove(0) }
 }

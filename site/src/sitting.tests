@@ -7,7 +7,7 @@ test "every meeting is counted, and only those that change someone are recorded"
   sitting.meet(Couple { first: 0, second: 2 })
   sitting.meet(Couple { first: 0, second: 1 })
   sitting.meet(Couple { first: 0, second: 1 })
-  expect sitting.meetings == 4 and sitting.rule_uses == [1, 2, 0]
+  expect sitting.meetings == 4 and sitting.changes == 2 and sitting.rule_uses == [1, 2, 0]
   expect sitting.record.map(entry => (entry.meeting, entry.census.winged()))
     == [(0, 0), (1, 0), (3, 2)]
 }
