@@ -1,7 +1,8 @@
-// A line of the minutes.
+// A line of the minutes, and how a meeting comes to be written as one.
 import ./meeting { Meeting }
 import ./reach { Foresight }
 import ./sitting { Sitting }
+import ./story { Note }
 
 // A meeting that changed someone, and the whole sitting as it was just afterward. The first line is
 // the start, which has no meeting.
@@ -23,6 +24,58 @@ pub fn Line.is_marked(self, foresight: Foresight) -> Bool {
   claim result == @has_mark(foresight)
 
   @meeting is some(meeting) and foresight.marks(meeting)
+}
+
+// Holds a meeting, and returns its line if it has one. A line has a copy of the whole sitting, so
+// it's only made if it's wanted, by its ordinal and its meeting.
+pub fn take_down(edit sitting: Sitting, note: Note, is_wanted: fn(Int, Meeting) -> Bool) -> Line? {
+  couple = note.couple
+  if not note.is_line {
+    sitting.meet(couple)
+    return none
+  }
+
+  crowd = sitting.crowd
+  meeting = Meeting(sitting.rules, crowd.census(), crowd.pair(couple.first, couple.second))
+  sitting.meet(couple)
+  if is_wanted(sitting.changes, meeting) { Line { meeting, sitting } } else { none }
+}
+
+// Holds these meetings in turn, and returns the lines that are wanted.
+pub fn write_up(
+  edit sitting: Sitting,
+  notes: [Note],
+  is_wanted: fn(Int, Meeting) -> Bool,
+) -> List<Line> {
+  claim is_same_case(sitting, old sitting) and sitting.meetings == old sitting.meetings + notes.size
+  claim are_in_order(result)
+  claim every line in result {
+    is_true(line)
+      and is_same_case(line.sitting, sitting)
+      and old sitting.meetings < line.number() <= sitting.meetings
+      and line.meeting is some(meeting)
+      and is_wanted(line.ordinal(), meeting)
+  }
+
+  var lines = List<Line>()
+  for note in notes {
+    if take_down(edit sitting, note, is_wanted) is some(line) { lines.push(line) }
+  }
+
+  lines
+}
+
+// Adds a line where it belongs, unless it's there already.
+pub fn put_back(edit lines: List<Line>, take line: Line) {
+  proved require are_in_order(lines)
+  claim are_in_order(lines)
+  claim every other in old lines { lines.has(other) }
+  claim every other in lines {
+    (old lines).has(other) or (other == line and is_missing(line, old lines))
+  }
+
+  at = lines.find_where(other => other.number() >= line.number()) else lines.size
+  if lines.get(at)?.number() != line.number() { lines.insert(at, line) }
 }
 
 pub spec fn is_true(line: Line) -> Bool {

@@ -1,7 +1,10 @@
-// A sitting, with the meetings that changed someone in it, to any of which it can go back.
+// A sitting, with lines to which it can go back. Lines are large, so only the start, the recent
+// ones and the marked one are kept. Any other can be written up again from the story.
 import ./census { Census }
 import ./crowd { Couple }
-import ./line { Line, are_in_order, is_missing, is_same_case, is_true }
+import ./line {
+  Line, are_in_order, is_missing, is_same_case, is_true, put_back, take_down, write_up,
+}
 import ./meeting { Meeting }
 import ./motions { Kind, Shift }
 import ./reach { Foresight }
@@ -11,20 +14,12 @@ import ./story { Move, Note, retold, who_moves }
 
 pub const recent_lines = 240
 
-fn stays(line: Line, last_old_ordinal: Int, foresight: Foresight) -> Bool {
-  claim result == (line.is_start() or line.ordinal() > last_old_ordinal or line.has_mark(foresight))
-
-  line.is_start() or line.ordinal() > last_old_ordinal or line.is_marked(foresight)
-}
-
 // Where the crowd stands with the right answer.
 pub type Standing = pending | in_reach | lost(Line) | hopeless | tangled
 
 pub type Minutes {
   pub readonly sitting: Sitting,
   lines: List<Line>,
-  // The lines up to this ordinal are no longer recent.
-  last_old_ordinal: Int = 0,
   // Every meeting from the first, including those whose lines are left out or were gone back on.
   story: List<Note> = [],
 }
@@ -45,11 +40,19 @@ pub fn Minutes.new(sitting: Sitting) -> Minutes {
 }
 
 // The line that the crowd's bodies are from. Any after it were gone back on.
-pub fn Minutes.current(self) -> Line {
+pub fn Minutes.current(self) -> read Line {
   @lines.last_where(line => line.number() <= @sitting.meetings) else panic("the start always stays")
 }
 
-pub fn Minutes.has_later_lines(self) -> Bool { @lines.last()?.ordinal() != @current().ordinal() }
+fn Minutes.latest(self) -> read Line { @lines.last() else panic("the start always stays") }
+
+pub fn Minutes.has_later_lines(self) -> Bool { @latest().number() > @sitting.meetings }
+
+fn is_recent(ordinal: Int, latest_ordinal: Int) -> Bool { ordinal > latest_ordinal - recent_lines }
+
+fn is_listed(line: Line, latest_ordinal: Int, foresight: Foresight) -> Bool {
+  line.is_start() or is_recent(line.ordinal(), latest_ordinal) or line.is_marked(foresight)
+}
 
 pub fn Minutes.listed(self, foresight: Foresight) -> List<Line> {
   require foresight.is_for(@sitting.rules, @sitting.answer())
@@ -80,7 +83,8 @@ pub fn Minutes.listed(self, foresight: Foresight) -> List<Line> {
     settling.can_settle_now(@sitting.rules, line.sitting.crowd.census(), @sitting.answer())
   }
 
-  @lines.filter(line => stays(line, @last_old_ordinal, foresight))
+  latest = @latest().ordinal()
+  @lines.filter(line => is_listed(line, latest, foresight))
 }
 
 pub fn Minutes.standing(self, foresight: Foresight) -> Standing {
@@ -113,7 +117,7 @@ pub fn Minutes.go_back_to(edit self, number: Int) {
   }
 
   claim @sitting.answer() == old @sitting.answer() and @sitting.rules == old @sitting.rules
-  claim @lines == old @lines and @last_old_ordinal == old @last_old_ordinal
+  claim @lines == old @lines
 
   line = @lines.first_where(it => it.number() == number) else panic("no such line is kept")
   @sitting = line.sitting
@@ -149,59 +153,33 @@ pub fn Minutes.hold(edit self, couple: Couple, foresight: Foresight) {
     }
   }
 
-  crowd = @sitting.crowd
-  meeting = Meeting(@sitting.rules, crowd.census(), crowd.pair(couple.first, couple.second))
-  ordinal = @sitting.changes + Int(meeting.changes_someone())
-  last_old_ordinal = max(0, ordinal - recent_lines)
-  @strike_out_later_lines(last_old_ordinal)
-
-  @sitting.meet(couple)
-  @story.push(Note { arrived: meeting.arrived, couple, is_line: meeting.changes_someone() })
-  if not meeting.changes_someone() { return }
-  @lines.push(Line { meeting, sitting: @sitting })
-  spec newest = @lines[@lines.size - 1]
-
-  // Until the futures are known, any old line may turn out to be the marked one.
-  if foresight is not :pending { let_go(edit @lines, last_old_ordinal, foresight) }
-  prove @lines.has(newest)
-}
-
-// In the shorter story, some lines that were left out may be recent again.
-fn Minutes.strike_out_later_lines(edit self, last_old_ordinal: Int) {
-  claim @sitting == old @sitting and @last_old_ordinal == last_old_ordinal
-  claim every line in old @lines { line.number() > @sitting.meetings or @lines.has(line) }
-  claim every line in @lines {
-    line.number() <= @sitting.meetings
-      and ((old @lines).has(line) or (old @has_later_lines() and is_missing(line, old @lines)))
-  }
-
-  has_gap = @has_later_lines() and last_old_ordinal < @last_old_ordinal
-  held = @sitting.meetings
+  (held, had_later_lines) = (@sitting.meetings, @has_later_lines())
   @lines.retain(line => line.number() <= held)
   @story.truncate(held)
-  @last_old_ordinal = last_old_ordinal
-  if not has_gap { return }
 
-  start = Sitting(@sitting.motion, @sitting.turnout, @sitting.rules)
-  for line in take written_up(start, @story, last_old_ordinal, :pending).lines {
-    put_back(edit @lines, line)
+  note = Note(@sitting.rules, @sitting.crowd, couple)
+  @story.push(note)
+  if take_down(edit @sitting, note, (_, _) => true) is some(line) { @lines.push(line) }
+
+  // In a story that was cut short, some lines that were left out may be recent again.
+  latest = @sitting.changes
+  if had_later_lines and @lacks_recent_lines() {
+    @bring_back(held, (ordinal, _) => is_recent(ordinal, latest))
+  }
+
+  // Until the futures are known, any old line may turn out to be the marked one.
+  if note.is_line and foresight is not :pending {
+    @lines.retain(line => is_listed(line, latest, foresight))
   }
 }
 
-fn put_back(edit lines: List<Line>, take line: Line) {
-  proved require are_in_order(lines)
-  claim are_in_order(lines)
-  claim every other in old lines { lines.has(other) }
-  claim every other in lines {
-    (old lines).has(other) or (other == line and is_missing(line, old lines))
-  }
-
-  at = lines.find_where(other => other.number() >= line.number()) else lines.size
-  if lines.get(at)?.number() != line.number() { lines.insert(at, line) }
+fn Minutes.lacks_recent_lines(self) -> Bool {
+  latest = @latest().ordinal()
+  @lines.count(line => is_recent(line.ordinal(), latest)) < min(latest + 1, recent_lines)
 }
 
 // The new crowd holds the meetings so far again, so its minutes are as true as any others. The
-// later lines are dropped. Once its futures are known, `recall_marked_line` has to follow.
+// later lines are dropped, and so are all but the recent ones, since its futures aren't known yet.
 pub fn Minutes.shift_turnout(edit self, kind: Kind, shift: Shift) -> Move {
   claim @sitting.turnout == (old @sitting).turnout.shifted(kind, shift)
   claim @sitting.motion == (old @sitting).motion and @sitting.rules == (old @sitting).rules
@@ -210,12 +188,14 @@ pub fn Minutes.shift_turnout(edit self, kind: Kind, shift: Shift) -> Move {
 
   (motion, rules) = (@sitting.motion, @sitting.rules)
   turnout = @sitting.turnout.shifted(kind, shift) else panic("the square can't take that crowd")
-  start = Sitting(motion, turnout, rules)
+  var sitting = Sitting(motion, turnout, rules)
   so_far = @story[..@sitting.meetings]
   move = who_moves(so_far, rules, @sitting.turnout, kind, shift)
-  story = retold(so_far, rules, start.crowd, move)
-  last_old_ordinal = max(0, story.count(note => note.is_line) - recent_lines)
-  self = written_up(start, story, last_old_ordinal, :pending)
+  story = retold(so_far, rules, sitting.crowd, move)
+  latest = story.count(note => note.is_line)
+  var lines: List<Line> = [Line { meeting: none, sitting }]
+  lines.append(write_up(edit sitting, story, (ordinal, _) => is_recent(ordinal, latest)))
+  self = Minutes { sitting, lines, story }
   move
 }
 
@@ -229,61 +209,27 @@ pub fn Minutes.recall_marked_line(edit self, foresight: Foresight) {
   :found(reach) = foresight else return
   [start, oldest, ..] = @lines else return
   meeting = oldest.meeting else panic("only the start has no meeting")
-  if reach.is_open_to(meeting.before) or not reach.is_open_to(start.sitting.crowd.census()) {
-    return
+  if reach.is_open_to(start.sitting.crowd.census()) and not reach.is_open_to(meeting.before) {
+    @bring_back(oldest.number() - 1, (_, earlier) => foresight.marks(earlier))
   }
-
-  between = @story[start.number()..oldest.number() - 1]
-  left_out = written_up(start.sitting, between, oldest.ordinal(), foresight)
-  marked = left_out.lines.first_where(line => line.is_marked(foresight))
-    else panic("some meeting lost the answer")
-  @lines.insert(1, marked)
 }
 
-// The minutes of a whole story, with only the lines that stay.
-fn written_up(
-  start: Sitting,
-  story: [Note],
-  last_old_ordinal: Int,
-  foresight: Foresight,
-) -> Minutes {
-  require start.crowd.bodies == start.crowd.at_start
-  claim is_same_case(result.sitting, start)
-  claim result.sitting.meetings == start.meetings + story.size
-  claim every line in result.lines {
-    line.number() <= result.sitting.meetings
-      and (line.meeting is none or line.number() > start.meetings)
+// Holds the story's first `meetings` again, and puts back those of their lines that are wanted.
+fn Minutes.bring_back(edit self, meetings: Int, is_wanted: fn(Int, Meeting) -> Bool) {
+  claim @sitting == old @sitting
+  claim every line in old @lines { @lines.has(line) }
+  claim every line in @lines {
+    (old @lines).has(line)
+      or (is_missing(line, old @lines)
+        and line.number() <= meetings
+        and line.meeting is some(meeting)
+        and is_wanted(line.ordinal(), meeting))
   }
 
-  var line = Line { meeting: none, sitting: start }
-  var lines: List<Line> = [line]
-  for note in story {
-    couple = note.couple
-    if not note.is_line {
-      line.sitting.meet(couple)
-      continue
-    }
-
-    crowd = line.sitting.crowd
-    line.meeting = Meeting(start.rules, crowd.census(), crowd.pair(couple.first, couple.second))
-    line.sitting.meet(couple)
-    if stays(line, last_old_ordinal, foresight) { lines.push(line) }
+  var rehearsal = Sitting(@sitting.motion, @sitting.turnout, @sitting.rules)
+  for line in take write_up(edit rehearsal, @story[..meetings], is_wanted) {
+    put_back(edit @lines, line)
   }
-
-  Minutes { sitting: line.sitting, lines, last_old_ordinal, story }
-}
-
-fn let_go(edit lines: List<Line>, last_old_ordinal: Int, foresight: Foresight) {
-  proved require are_in_order(lines)
-  claim are_in_order(lines)
-  claim every line in lines { (old lines).has(line) }
-  claim every line in old lines {
-    if line.is_start() or line.ordinal() > last_old_ordinal or line.has_mark(foresight) {
-      lines.has(line)
-    }
-  }
-
-  lines.retain(line => stays(line, last_old_ordinal, foresight))
 }
 
 // The sitting after this meeting, for a claim to name.

@@ -9,6 +9,12 @@ import ./salvage { lines_to_keep, step_limit }
 // A meeting has a line in the minutes if it changed someone.
 pub data Note { arrived: Pair, couple: Couple, is_line: Bool }
 
+// The note of a meeting that this crowd is about to hold.
+pub fn Note.new(rules: [Rule], crowd: Crowd, couple: Couple) -> Note {
+  arrived = crowd.pair(couple.first, couple.second)
+  Note { arrived, couple, is_line: outcome(rules, arrived) != arrived }
+}
+
 // A place in the crowd that's taken or given up. Those after it move along.
 pub type Move = comes(Size) | goes(Size)
 

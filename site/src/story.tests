@@ -13,10 +13,8 @@ fn shift(
 ) -> (Move, Text) {
   var crowd = Crowd(motion.bodies(turnout)), story = List<Note>()
   for (first, second) in couples {
-    arrived = crowd.pair(first, second)
+    story.push(Note(rules, crowd, Couple { first, second }))
     crowd.meet(rules, first, second)
-    is_line = crowd.pair(first, second) != arrived
-    story.push(Note { arrived, couple: Couple { first, second }, is_line })
   }
 
   move = who_moves(story, rules, turnout, kind, way)
