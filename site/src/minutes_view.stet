@@ -24,7 +24,7 @@ pub view MinutesPanel() {
       id="lines"
       aria-label="Meetings so far"
       tabindex="0"
-      follow={square.takes}
+      follow={square.list_follow_cue}
       on.keydown={
         if event.target_is_self {
           move_focus(event, @lines.find_where(line => line.ordinal() == @current_ordinal))

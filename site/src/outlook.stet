@@ -35,7 +35,6 @@ task look_further {
   found = (await worker.run(() => asked.survey(census_limit))) else asked.survey(census_limit)
   @surveyed = asked
   @long_survey = found
-  square.recall_marked_line()
 }
 
 live is_surveyed = @surveyed == @question

@@ -19,9 +19,9 @@ pub var minutes =
 
 pub live sitting = @minutes.sitting
 
-// How many times the crowd has begun afresh: from the start, from a line that it went back to, or
-// with one more or one fewer.
-pub var takes = 0
+// Each change to this makes the list of the minutes follow its latest line again, even if the
+// player had scrolled away. That's all that it's for.
+pub var list_follow_cue = 0
 
 pub var plaza = Plaza(@sitting.crowd.bodies.size, [], 0)
 pub var seconds_passed = 0.0
@@ -48,13 +48,34 @@ task follow_workbench {
   convene(if is_same_motion { @sitting.turnout } else { workbench.motion.opening_turnout() })
 }
 
+// New counts can mark a line that was left out. Tasks are checked before the page is drawn, so it's
+// back by the time that the minutes name it.
+task recall_marked_line {
+  run while outlook.foresight is :found(_)
+  restart on @sitting.turnout
+
+  foresight = outlook.foresight
+  @minutes.recall_marked_line(foresight)
+}
+
+// A pick, the meetings under way and the rest of a replay were all meant for the crowd as it stood.
+fn break_off() {
+  @plaza.call_off()
+  @picked = none
+}
+
+// When the minutes are rewritten, their list has to find its latest line again too.
+fn begin_afresh() {
+  break_off()
+  @list_follow_cue += 1
+}
+
 // The sitting opens with the meetings in `route`, and is then left to chance.
 pub fn convene(turnout: Turnout, route: [Pair] = []) {
+  begin_afresh()
   @minutes = Minutes(Sitting(workbench.motion, turnout, workbench.etiquette))
   agenda = @sitting.crowd.cast(@sitting.rules, route)
   @plaza = Plaza(@sitting.crowd.bodies.size, agenda, Random.below(1 << 30))
-  @picked = none
-  @takes += 1
 }
 
 // Holds all of the meetings in `route` at once, and pauses at their end.
@@ -74,17 +95,8 @@ pub fn shift_turnout(kind: Kind, shift: Shift) {
     return
   }
 
-  move = @minutes.shift_turnout(kind, shift)
-  @plaza.make_way(move)
-  @picked = none
-  @takes += 1
-  recall_marked_line()
-}
-
-// This has to follow whatever makes the futures known, before the minutes are next drawn.
-pub fn recall_marked_line() {
-  foresight = outlook.foresight
-  @minutes.recall_marked_line(foresight)
+  begin_afresh()
+  @plaza.make_way(@minutes.shift_turnout(kind, shift))
 }
 
 pub fn set_pace(chosen: Int) { @pace = chosen }
@@ -105,9 +117,8 @@ pub fn skip_ahead() {
 }
 
 pub fn go_back_to(number: Int) {
+  break_off()
   @is_mingling = false
-  @plaza.call_off()
-  @picked = none
   @minutes.go_back_to(number)
 }
 
@@ -152,7 +163,9 @@ pub fn advance(seconds: F64) {
 fn hold(meetings: [Appointment]) {
   for appointment in meetings {
     if not appointment.fits(@sitting.crowd) { panic("those aren't the bodies that were pressed") }
-    if @minutes.has_later_lines() { @takes += 1 }
+
+    // The later lines are about to be struck out.
+    if @minutes.has_later_lines() { @list_follow_cue += 1 }
     foresight = outlook.foresight
     @minutes.hold(appointment.couple(), foresight)
 
