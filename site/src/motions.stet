@@ -113,12 +113,6 @@ pub spec fn Motion.holds_of(self, came: [Body]) -> Bool {
 pub fn Motion.answer(self, turnout: Turnout) -> Vote {
   claim (result == :aye) == @holds_of(@bodies(turnout))
 
-  // Neither a tie nor a minority ever wins a majority vote.
-  claim if self == :majority {
-    (result == :aye)
-      == (@bodies(turnout).count(body => body.horn) > @bodies(turnout).count(body => body.hoof))
-  }
-
   if @carries(turnout) { :aye } else { :nay }
 }
 

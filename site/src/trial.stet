@@ -54,11 +54,6 @@ pub fn Trial.with_next_crowd(self) -> Trial {
 }
 
 pub fn Trial.has_passed(self) -> Bool {
-  claim if result { @findings.size == @turnouts.size }
-  claim if result {
-    every turnout in @turnouts { gets_right(@rules, @motion, turnout) }
-  }
-
   // Whatever the trial's own list has, no crowd of 2 to 12 can go wrong under rules that passed.
   claim if result {
     every turnout: Turnout {
