@@ -154,28 +154,47 @@ pub fn Minutes.hold(edit self, couple: Couple, foresight: Foresight) {
   }
 
   (held, had_later_lines) = (@sitting.meetings, @has_later_lines())
+  note = Note(@sitting.rules, @sitting.crowd, couple)
   @lines.retain(line => line.number() <= held)
   @story.truncate(held)
-
-  note = Note(@sitting.rules, @sitting.crowd, couple)
   @story.push(note)
   if take_down(edit @sitting, note, (_, _) => true) is some(line) { @lines.push(line) }
-
-  // In a story that was cut short, some lines that were left out may be recent again.
-  latest = @sitting.changes
-  if had_later_lines and @lacks_recent_lines() {
-    @bring_back(held, (ordinal, _) => is_recent(ordinal, latest))
+  spec written = @lines
+  prove if note.is_line {
+    written.has(written[written.size - 1]) and written[written.size - 1].sitting == @sitting
   }
 
+  if had_later_lines { @bring_back_recent_lines(held) }
+
   // Until the futures are known, any old line may turn out to be the marked one.
-  if note.is_line and foresight is not :pending {
-    @lines.retain(line => is_listed(line, latest, foresight))
+  if note.is_line and foresight is not :pending { @let_go_of_old_lines(foresight) }
+  prove if note.is_line { @lines.has(written[written.size - 1]) }
+}
+
+// In a story that was cut short after `meetings`, some lines that were left out may be recent
+// again.
+fn Minutes.bring_back_recent_lines(edit self, meetings: Int) {
+  claim @sitting == old @sitting
+  claim every line in old @lines { @lines.has(line) }
+  claim every line in @lines {
+    (old @lines).has(line) or (is_missing(line, old @lines) and line.number() <= meetings)
+  }
+
+  latest = @latest().ordinal()
+  if @lines.count(line => is_recent(line.ordinal(), latest)) < min(latest + 1, recent_lines) {
+    @bring_back(meetings, (ordinal, _) => is_recent(ordinal, latest))
   }
 }
 
-fn Minutes.lacks_recent_lines(self) -> Bool {
-  latest = @latest().ordinal()
-  @lines.count(line => is_recent(line.ordinal(), latest)) < min(latest + 1, recent_lines)
+fn Minutes.let_go_of_old_lines(edit self, foresight: Foresight) {
+  claim @sitting == old @sitting
+  claim every line in @lines { (old @lines).has(line) }
+  claim every line in old @lines {
+    if line.is_start() or line.has_mark(foresight) or line.sitting == @sitting { @lines.has(line) }
+  }
+
+  latest = @sitting.changes
+  @lines.retain(line => is_listed(line, latest, foresight))
 }
 
 // The new crowd holds the meetings so far again, so its minutes are as true as any others. The
