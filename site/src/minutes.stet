@@ -160,19 +160,21 @@ pub fn Minutes.hold(edit self, couple: Couple, foresight: Foresight) {
   @story.push(note)
   if take_down(edit @sitting, note, (_, _) => true) is some(line) { @lines.push(line) }
   spec written = @lines
+  spec newest = written.size - 1
   prove if note.is_line {
-    written.has(written[written.size - 1]) and written[written.size - 1].sitting == @sitting
+    written.has(written[newest]) and written[newest].sitting == @sitting
   }
 
   if had_later_lines { @bring_back_recent_lines(held) }
 
   // Until the futures are known, any old line may turn out to be the marked one.
   if note.is_line and foresight is not :pending { @let_go_of_old_lines(foresight) }
-  prove if note.is_line { @lines.has(written[written.size - 1]) }
+
+  // The new line outlasts both of those steps.
+  prove if note.is_line { @lines.has(written[newest]) }
 }
 
-// In a story that was cut short after `meetings`, some lines that were left out may be recent
-// again.
+// Once the story is cut short after `meetings`, lines that were left out may be recent again.
 fn Minutes.bring_back_recent_lines(edit self, meetings: Int) {
   claim @sitting == old @sitting
   claim every line in old @lines { @lines.has(line) }
