@@ -1,6 +1,9 @@
 import test_tabs { css, open_tab, role, wait }
 import ./clerk
-import ./helpers { legend, meetings, open_crowd, open_with, sentences }
+import ./helpers {
+  legend, meetings, mood, open_crowd, open_new, open_with, report, sentences, text_of,
+  try_every_crowd,
+}
 import ./minutes_helpers { titles }
 
 with test_tabs
@@ -13,6 +16,26 @@ test "each tab opens its motion" {
   tab.click(css("[role=tab]:nth-child(7)"))
   expect tab.texts(css(".order-paper h2"))
     == ["Make everyone grow a wing exactly when the horned outnumber the hoofed."]
+}
+
+test "the example in README.md runs as it's shown" {
+  set_time_limit(2m)
+  tab = open_new()
+  expect sentences(tab) == ["When one with a horn meets anyone, the second grows a wing."]
+  try_every_crowd(tab)
+  expect report(tab)
+    == ["Not passed", "11 of the 88 crowds tried can go wrong, starting with 1 horned and 1 plain."]
+  tab.click("Read what went wrong")
+  expect tab.texts(css(".lines li"))
+    == ["The start", "Meeting 1 Rule 1 plain to winged and horned to horned"]
+  expect mood(tab) == "Stalled."
+
+  tab.click("Rule 1, first: no change to the wing")
+  expect sentences(tab) == ["When one with a horn meets anyone, both grow a wing."]
+  try_every_crowd(tab)
+  expect report(tab)
+    == ["Passed!", "88 crowds were tried, and every one settles on the right answer."]
+  expect text_of(tab, ".stamp") == "Passed with 1 rule"
 }
 
 test "the shortcuts work, but not behind the help" {
