@@ -51,6 +51,9 @@ pub fn Minutes.has_later_lines(self) -> Bool { @latest().number() > @sitting.mee
 fn is_recent(ordinal: Int, latest_ordinal: Int) -> Bool { ordinal > latest_ordinal - recent_lines }
 
 fn is_listed(line: Line, latest_ordinal: Int, foresight: Foresight) -> Bool {
+  claim result
+    == (line.is_start() or line.ordinal() > latest_ordinal - 240 or line.has_mark(foresight))
+
   line.is_start() or is_recent(line.ordinal(), latest_ordinal) or line.is_marked(foresight)
 }
 
@@ -192,7 +195,9 @@ fn Minutes.let_go_of_old_lines(edit self, foresight: Foresight) {
   claim @sitting == old @sitting
   claim every line in @lines { (old @lines).has(line) }
   claim every line in old @lines {
-    if line.is_start() or line.has_mark(foresight) or line.sitting == @sitting { @lines.has(line) }
+    if line.is_start() or line.ordinal() > @sitting.changes - 240 or line.has_mark(foresight) {
+      @lines.has(line)
+    }
   }
 
   latest = @sitting.changes
